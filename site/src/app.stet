@@ -1,0 +1,5 @@
+view Page() {
+  <main class="flow narrow">
+    <h1>"The Ever Roomier Paddies"</h1>
+  </main>
+}
