@@ -1,3 +1,5 @@
+import ./rules/land
+
 view Page() {
   <main class="flow narrow">
     <h1>"The Ever Roomier Paddies"</h1>
