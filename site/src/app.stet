@@ -1,4 +1,4 @@
-import ./rules/land
+import ./rules/steps
 
 view Page() {
   <main class="flow narrow">
