@@ -1,3 +1,4 @@
+import ./rules/estate
 import ./rules/steps
 
 view Page() {

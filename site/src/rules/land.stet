@@ -51,6 +51,13 @@ pub fn ring(plot: Plot) -> Int { rings[plot] }
 // The sides to cross, one after another, to get from the shrine to the plot.
 pub fn route_to(plot: Plot) -> List<Side> { sites[plot].route }
 
+// The plot at the end of a route from the shrine, which has to end on the land.
+pub fn follow(route: [Side]) -> Plot {
+  var stance = Stance.origin()
+  for side in route { stance = stance.across(side) }
+  plot_at(stance.tile) else panic("the route ends in the wilds")
+}
+
 // The plots that share a side with this one.
 pub fn neighbors(plot: Plot) -> [Plot] { neighbor_lists[plot] }
 

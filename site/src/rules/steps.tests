@@ -4,11 +4,8 @@ test "the steps to the shrine are the rings" {
 }
 
 test "the way between opposite borders passes through the shrine" {
-  far_side = plots.first_where(plot => {
-    land.route_to(plot) == [:behind, :ahead, :ahead, :ahead, :ahead, :ahead]
-  })
-
-  way = overland_to(257).way(far_side else panic("there's no such plot")) else []
+  far_side = land.follow([:behind, :ahead, :ahead, :ahead, :ahead, :ahead])
+  way = overland_to(257).way(far_side) else []
   expect way.map(land.ring) == [6, 5, 4, 3, 2, 1, 0, 1, 2, 3, 4, 5, 6]
 }
 

@@ -1,0 +1,76 @@
+// The player's buildings and rice. Clearing a plot gives back all that it cost, so the rice in
+// store is always what has been earned less the cost of what's standing.
+import json { Json }
+import ./land { Plot, plot_count }
+import ./layout { Layout, Piece, is_spring, laid_over }
+
+const first_rice = 30
+
+pub type Refusal = spring | occupied(Piece) | too_poor(cost: Int)
+
+pub type Estate { pub readonly layout: Layout, pub readonly earned: Int }
+  // The player is never in debt.
+  claim @layout.pieces.sum(piece => Int(piece.cost)) <= @earned
+
+pub Estate is Json
+
+pub fn Estate.new(take layout: Layout) -> Estate {
+  earned = layout.cost() + first_rice
+  Estate { layout, earned }
+}
+
+pub fn Estate.rice(self) -> Int { @earned - @layout.cost() }
+
+// Why the piece can't be laid on the plot, or none if it can.
+pub fn Estate.refusal(self, plot: Plot, piece: Piece) -> Refusal? {
+  if is_spring(plot) { return :spring }
+  existing = @layout.at(plot)
+  laid = laid_over(existing, piece) else return :occupied(existing)
+  cost = Int(laid.cost) - existing.cost
+  if cost > @rice() { :too_poor(cost) } else { none }
+}
+
+pub fn Estate.lay(edit self, plot: Plot, piece: Piece) -> Refusal? {
+  spec before = old @layout.at(plot)
+  claim if result is not none { identical(self, old self) }
+  claim keeps_all_but(old self, self, plot)
+  claim if before == :meadow and not is_spring(plot) and piece.cost <= old @rice() {
+    result is none and @layout.at(plot) == piece and @rice() == old @rice() - piece.cost
+  }
+
+  // Laying never destroys anything. At most, a lane and a canal become a bridge.
+  claim before == :meadow
+    or @layout.at(plot) == before
+    or (before is :lane | :canal and @layout.at(plot) == :bridge)
+
+  if @refusal(plot, piece) is some(refusal) { return refusal }
+  @layout.put(plot, laid_over(@layout.at(plot), piece) else panic("it wasn't refused"))
+  none
+}
+
+pub fn Estate.clear(edit self, plot: Plot) {
+  claim @layout.at(plot) == :meadow and @rice() == old @rice() + old @layout.at(plot).cost
+  claim keeps_all_but(old self, self, plot)
+
+  if not is_spring(plot) { @layout.put(plot, :meadow) }
+}
+
+spec fn keeps_all_but(before: Estate, after: Estate, changed: Plot) -> Bool {
+  after.earned == before.earned and every plot in 0..plot_count {
+    plot == changed or after.layout.at(plot) == before.layout.at(plot)
+  }
+}
+
+pub fn Estate.earn(edit self, sacks: Size) {
+  claim @layout == old @layout and @rice() == old @rice() + sacks
+
+  @earned += sacks
+}
+
+// Goes back to an earlier layout, and keeps the rice that has been earned since.
+pub fn Estate.restore(edit self, layout: Layout) {
+  claim @earned == old @earned
+  claim @layout == if layout.cost() <= @earned { layout } else { old @layout }
+
+  if layout.cost() <= @earned { @layout = layout }
+}
