@@ -1,5 +1,5 @@
 import ./rules/estate
-import ./rules/steps
+import ./rules/survey
 
 view Page() {
   <main class="flow narrow">

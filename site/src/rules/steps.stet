@@ -7,7 +7,10 @@ pub type Terrain { pub readonly is_open: List<Bool>, pub readonly is_goal: List<
   claim @is_open.size == plot_count and @is_goal.size == plot_count
 
 pub fn Terrain.new(is_open: fn(Plot) -> Bool, is_goal: fn(Plot) -> Bool) -> Terrain {
-  Terrain { is_open: plots.map(is_open), is_goal: plots.map(is_goal) }
+  Terrain {
+    is_open: List.filled_by(plot_count, plot => is_open(plot)),
+    is_goal: List.filled_by(plot_count, plot => is_goal(plot)),
+  }
 }
 
 // A way goes from neighbor to neighbor over open plots, and ends on a goal.
