@@ -1,5 +1,5 @@
 import ./rules/estate
-import ./rules/survey
+import ./rules/carriers
 
 view Page() {
   <main class="flow narrow">
