@@ -1,5 +1,6 @@
 import ./rules/estate
 import ./rules/carriers
+import ./plane/placing
 
 view Page() {
   <main class="flow narrow">
