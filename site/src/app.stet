@@ -1,9 +1,8 @@
-import ./rules/estate
-import ./rules/carriers
-import ./plane/placing
+import ./board { Board }
 
 view Page() {
-  <main class="flow narrow">
-    <h1>"The Ever Roomier Paddies"</h1>
+  <main class="game">
+    <header><h1>"The Ever Roomier Paddies"</h1></header>
+    <div class="stage"><Board/></div>
   </main>
 }

@@ -1,0 +1,54 @@
+// Paints everything that stands still. It's only painted again when the view or the layout changes.
+import browser
+import math
+import ../plane/camera { Camera }
+import ../plane/placing { Placed }
+import ../plane/sight
+import ../rules/land { Plot }
+import ../rules/survey { Survey }
+import ./brush { Brush, Lens }
+import ./ground
+
+// Tiles that are narrower than this many pixels are lost in the mist.
+const least_width = 1.5
+
+// What a picture is drawn with, and from where.
+pub data Easel { pen: CanvasRenderingContext2D, lens: Lens, camera: Camera }
+
+pub fn Easel.brush(self, plot: Plot) -> Brush { Brush(@pen, @lens, sight.frame_of(@camera, plot)) }
+
+pub fn paint(easel: Easel, survey: Survey, wilds: [Placed]) {
+  easel.pen.fill_style = "#3f6b58"
+  easel.pen.fill_rect(0, 0, 2.0 * easel.lens.radius, 2.0 * easel.lens.radius)
+  for wild in wilds {
+    brush = Brush(easel.pen, easel.lens, easel.camera.motion.after(wild.frame))
+    if brush.width > 2.0 * least_width { ground.paint_wild(brush, luck_of(wild)) }
+  }
+
+  brushes = land.plots
+    .map(plot => (plot, easel.brush(plot)))
+    .filter(((_, brush)) => brush.width > least_width)
+  for (plot, brush) in brushes { ground.paint_grass(brush, plot) }
+  for (plot, brush) in brushes { ground.paint_piece(brush, plot, survey) }
+  for (_, brush) in brushes { ground.paint_edges(brush) }
+  paint_mist(easel)
+}
+
+// A number that seems random, but is the same for a tile from wherever it's seen.
+fn luck_of(wild: Placed) -> Size {
+  tile = wild.stance.tile
+  (tile.x.ones % 997 * 31 + tile.y.ones % 991 * 57 + tile.t.phis % 983).floor_mod(1009)
+}
+
+fn paint_mist(easel: Easel) {
+  (pen, radius) = (easel.pen, easel.lens.radius)
+  mist = pen.create_radial_gradient(radius, radius, 0.93 * radius, radius, radius, radius)
+  mist.add_color_stop(0, "rgb(238 240 220 / 0)")
+  mist.add_color_stop(0.7, "rgb(238 240 220 / 0.15)")
+  mist.add_color_stop(1, "rgb(238 240 220 / 0.7)")
+  pen.begin_path()
+  pen.arc(radius, radius, 0.965 * radius, 0, math.tau)
+  pen.stroke_style = mist
+  pen.line_width = 0.07 * radius
+  pen.stroke()
+}

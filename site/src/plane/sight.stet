@@ -1,0 +1,38 @@
+// What a camera sees of the land and of the wilds round it.
+import math
+import ../rules/land { Plot }
+import ./camera { Camera }
+import ./disk { Isometry, Point }
+import ./placing { Placed }
+
+// Tiles that are farther than this from the middle of the view are a pixel or two wide.
+pub const horizon = 5.9
+
+const frames: List<Isometry> = land.plots.map(plot => placing.follow(land.route_to(plot)).frame)
+
+pub fn center_of(plot: Plot) -> Point { frames[plot].center() }
+
+// The motion that takes the middle tile to where the plot is seen.
+pub fn frame_of(camera: Camera, plot: Plot) -> Isometry { camera.motion.after(frames[plot]) }
+
+// The tile that's seen at a point of the disk, or none if the point is past the horizon.
+pub fn tile_at(camera: Camera, seen: Point) -> Placed? {
+  if seen.length() > disk.radius_at(horizon) { return none }
+  placing.locate(camera.ground_at(seen))
+}
+
+pub fn plot_at(camera: Camera, seen: Point) -> Plot? {
+  land.plot_at((try tile_at(camera, seen)).stance.tile)
+}
+
+pub fn middle_tile(camera: Camera) -> Placed { placing.locate(camera.center()) }
+
+pub fn wilds_round(middle: Placed) -> List<Placed> {
+  placing.tiles_round(middle, horizon).filter(placed => land.plot_at(placed.stance.tile) is none)
+}
+
+// A new game looks up between the two starting lanes, with the shrine below.
+pub fn opening_camera() -> Camera {
+  diagonal = math.pi / 4.0
+  Camera(Point.polar(disk.radius_at(1.4), diagonal), diagonal)
+}

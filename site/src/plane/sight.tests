@@ -1,0 +1,24 @@
+import ./tiling
+
+// This is the brief's rule that moving the view never changes adjacency.
+test "from any view, what's seen beyond a plot's side is its neighbor" (drags: List<(i8, i8)>) {
+  var camera = opening_camera()
+  for (x, y) in drags {
+    camera.drag(Point {}, Point { x: F64(x), y: F64(y) } / 300.0)
+  }
+
+  for plot in land.plots {
+    frame = frame_of(camera, plot)
+    if frame.center().depth() > 4.0 { continue }
+    expect plot_at(camera, frame.center()) == plot
+    for side in tiling.Side.all {
+      beyond = frame.after(placing.turn_to(side)).apply(placing.on_tile(1.1, 0.5))
+      expect plot_at(camera, beyond) == land.beside(plot, side)
+    }
+  }
+}
+
+test "nothing is seen at the rim or outside it" {
+  expect tile_at(opening_camera(), Point { x: 1.0 }) is none
+  expect tile_at(opening_camera(), Point { x: 3.0, y: -2.0 }) is none
+}
