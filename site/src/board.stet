@@ -2,6 +2,7 @@
 import browser
 import ./draw/brush { Lens }
 import ./draw/landscape { Easel }
+import ./draw/sprites { Sprites }
 import ./plane/sight
 import ./rules/layout { Layout }
 import ./rules/survey { Survey }
@@ -25,7 +26,13 @@ fn paint_landscape(canvas: HTMLCanvasElement) {
   _ = await Window.next_frame()
   pen = fitted_pen(canvas) else return
   camera = sight.opening_camera()
-  easel = Easel { pen, lens: Lens { radius: F64(canvas.client_width) / 2.0 }, camera }
+  easel = Easel {
+    pen,
+    lens: Lens { radius: F64(canvas.client_width) / 2.0 },
+    camera,
+    sprites: Sprites(),
+  }
+
   landscape.paint(easel, Survey(Layout.starter()), sight.wilds_round(sight.middle_tile(camera)))
 }
 

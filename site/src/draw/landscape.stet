@@ -8,21 +8,26 @@ import ../rules/land { Plot }
 import ../rules/survey { Survey }
 import ./brush { Brush, Lens }
 import ./ground
+import ./scenery
+import ./sprites { Prop, Sprites }
 
 // Tiles that are narrower than this many pixels are lost in the mist.
 const least_width = 1.5
 
 // What a picture is drawn with, and from where.
-pub data Easel { pen: CanvasRenderingContext2D, lens: Lens, camera: Camera }
+pub data Easel { pen: CanvasRenderingContext2D, lens: Lens, camera: Camera, sprites: Sprites }
 
 pub fn Easel.brush(self, plot: Plot) -> Brush { Brush(@pen, @lens, sight.frame_of(@camera, plot)) }
 
 pub fn paint(easel: Easel, survey: Survey, wilds: [Placed]) {
   easel.pen.fill_style = "#3f6b58"
   easel.pen.fill_rect(0, 0, 2.0 * easel.lens.radius, 2.0 * easel.lens.radius)
+  var props = List<Prop>()
   for wild in wilds {
     brush = Brush(easel.pen, easel.lens, easel.camera.motion.after(wild.frame))
-    if brush.width > 2.0 * least_width { ground.paint_wild(brush, luck_of(wild)) }
+    if brush.width < 2.0 * least_width { continue }
+    ground.paint_wild(brush, luck_of(wild))
+    props.append(scenery.on_wild(brush, luck_of(wild)))
   }
 
   brushes = land.plots
@@ -31,7 +36,9 @@ pub fn paint(easel: Easel, survey: Survey, wilds: [Placed]) {
   for (plot, brush) in brushes { ground.paint_grass(brush, plot) }
   for (plot, brush) in brushes { ground.paint_piece(brush, plot, survey) }
   for (_, brush) in brushes { ground.paint_edges(brush) }
+  for (plot, brush) in brushes { props.append(scenery.on_plot(brush, plot, survey)) }
   paint_mist(easel)
+  easel.sprites.draw(easel.pen, props)
 }
 
 // A number that seems random, but is the same for a tile from wherever it's seen.
