@@ -34,7 +34,20 @@ h1 { font-size: 1.6rem; line-height: 1.05 }
   width: round(down, 100cqmin - 16px, 2px);
   aspect-ratio: 1;
   border-radius: 50%;
+  touch-action: none;
+  user-select: none;
+  cursor: grab;
+  outline-offset: 8px;
   box-shadow: 0 0 0 2px var(--gold), 0 0 0 7px #3a2a22, 0 8px 28px 6px rgb(40 25 10 / 0.3);
 }
 
 .disk canvas { position: absolute; inset: 0; width: 100%; height: 100%; border-radius: 50% }
+
+.corner { position: absolute; display: flex; gap: 0.35rem }
+.corner.top { top: 0 }
+.corner.bottom { bottom: 0 }
+.corner.left { left: 0 }
+.corner.right { right: 0 }
+.corner button { border-radius: 50% }
+
+.game > aside { grid-area: side; display: flex; flex-direction: column; gap: 0.75rem; overflow-y: auto }

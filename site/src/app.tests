@@ -1,7 +1,55 @@
-import test_tabs { css, open_tab }
+import test_tabs { css, wait }
+import ./plane/disk { Point }
+import ./player { Player }
 
 with test_tabs
 
-test "the page has its name" {
-  expect open_tab("/").texts(css("h1")) == ["The Ever Roomier Paddies"]
+const lane_color = "#ecd9a5"
+const water_color = "#62b6d3"
+
+test "the starting lanes and canal are drawn on their plots" {
+  player = Player()
+  expect player.color(20) == lane_color and player.color(29) == lane_color
+  expect player.color(3, x: 0.5) == water_color
+}
+
+test "a click glides a plot to the middle, and the button glides back to the shrine" {
+  var player = Player()
+  player.click(52)
+  player.arrive(52)
+  player.tab.hover(css("h1"))
+  expect player.text("#place") == "Ring 4" and player.color(52) == lane_color
+  player.tab.click("Glide to the shrine")
+  player.arrive(0)
+  expect player.text("#place") == "Ring 0" and player.color(3) == water_color
+}
+
+test "the ground follows a drag, and stays put when the mouse is let go" {
+  var player = Player()
+  (from, to) = (player.seen(52), Point { x: 0.3, y: -0.2 })
+  player.point(from)
+  player.tab.pointer_down()
+  player.point(to)
+  player.tab.pointer_up()
+  player.camera.drag(from, to)
+  player.hover(126)
+  expect player.text("#place") == "Ring 5" and player.color(52) == lane_color
+}
+
+test "six quick steps from the shrine reach the border, and a seventh the wilds" {
+  var player = Player()
+  player.tab.press("h")
+  for _ in 0..6 { player.tab.press("up") }
+  wait(2s)
+  expect player.text("#place") == "Ring 6"
+  player.tab.press("up")
+  wait(2s)
+  expect player.text("#place") == "Beyond the border"
+}
+
+test "scrolling down moves the view down, toward the shrine" {
+  player = Player()
+  player.tab.scroll_by(css("#land"), 0.0, 170.0)
+  player.tab.hover(css("h1"))
+  expect player.text("#place") == "Ring 0"
 }

@@ -3,13 +3,16 @@ import browser
 import ./draw/brush { Lens }
 import ./draw/landscape { Easel }
 import ./draw/sprites { Sprites }
-import ./plane/sight
+import ./hand
+import ./plane/disk { Isometry }
 import ./rules/layout { Layout }
 import ./rules/survey { Survey }
+import ./viewpoint
 
-// Sizes a canvas to the screen's own pixels, and returns a pen that draws in CSS pixels.
-fn fitted_pen(canvas: HTMLCanvasElement) -> CanvasRenderingContext2D? {
-  pixels = (F64(canvas.client_width) * window.device_pixel_ratio).round().to_int_clamped()
+// Sizes a canvas to the screen's own pixels, and sets it up for drawing in CSS pixels.
+fn easel_for(canvas: HTMLCanvasElement, sprites: Sprites) -> Easel? {
+  width = F64(canvas.client_width)
+  pixels = (width * window.device_pixel_ratio).round().to_int_clamped()
   if pixels == 0 { return none }
   if canvas.width != pixels {
     canvas.width = pixels
@@ -17,27 +20,45 @@ fn fitted_pen(canvas: HTMLCanvasElement) -> CanvasRenderingContext2D? {
   }
 
   pen = try canvas.get_context("2d")
-  scale = F64(pixels) / F64(canvas.client_width)
-  pen.set_transform(scale, 0, 0, scale, 0, 0)
-  pen
+  pen.set_transform(F64(pixels) / width, 0, 0, F64(pixels) / width, 0, 0)
+  Easel { pen, lens: Lens { radius: width / 2.0 }, camera: viewpoint.camera, sprites }
 }
 
-fn paint_landscape(canvas: HTMLCanvasElement) {
-  _ = await Window.next_frame()
-  pen = fitted_pen(canvas) else return
-  camera = sight.opening_camera()
-  easel = Easel {
-    pen,
-    lens: Lens { radius: F64(canvas.client_width) / 2.0 },
-    camera,
-    sprites: Sprites(),
-  }
+// All that the landscape's picture depends on.
+data Painted { motion: Isometry, layout: Layout, pixels: Int, lens: Lens }
 
-  landscape.paint(easel, Survey(Layout.starter()), sight.wilds_round(sight.middle_tile(camera)))
+fn keep_landscape_painted(canvas: HTMLCanvasElement) {
+  sprites = Sprites()
+  var painted: Painted? = none
+  loop {
+    _ = await Window.next_frame()
+    easel = easel_for(canvas, sprites) else continue
+    layout = Layout.starter()
+    wanted = Painted { motion: easel.camera.motion, layout, pixels: canvas.width, lens: easel.lens }
+    if painted != wanted { landscape.paint(easel, Survey(layout), viewpoint.wilds) }
+    painted = wanted
+  }
 }
 
 pub view Board() {
-  <div class="disk">
-    <canvas id="landscape" aria-hidden="true" on.mount={await paint_landscape(element)}></canvas>
+  <div
+    id="land"
+    class="disk"
+    role="application"
+    aria-label="The land"
+    tabindex="0"
+    on.pointerdown={hand.press(event)}
+    on.pointermove={hand.move(event)}
+    on.pointerup={hand.lift(event)}
+    on.pointercancel={hand.cancel(event)}
+    on.pointerleave={hand.leave()}
+    on.wheel={hand.scroll(event)}
+    on.contextmenu={event.prevent_default()}
+  >
+    <canvas
+      id="landscape"
+      aria-hidden="true"
+      on.mount={await keep_landscape_painted(element)}
+    ></canvas>
   </div>
 }

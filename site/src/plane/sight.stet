@@ -4,6 +4,7 @@ import ../rules/land { Plot }
 import ./camera { Camera }
 import ./disk { Isometry, Point }
 import ./placing { Placed }
+import ./tiling { Side }
 
 // Tiles that are farther than this from the middle of the view are a pixel or two wide.
 pub const horizon = 5.9
@@ -26,6 +27,20 @@ pub fn plot_at(camera: Camera, seen: Point) -> Plot? {
 }
 
 pub fn middle_tile(camera: Camera) -> Placed { placing.locate(camera.center()) }
+
+// The middle tile's neighbor that's most nearly in this direction on the screen.
+pub fn tile_toward(camera: Camera, direction: Point) -> Placed {
+  middle = middle_tile(camera)
+  var best = middle, best_match = -1.0
+  for side in Side.all {
+    next = middle.across(side)
+    seen = camera.motion.apply(next.frame.center())
+    agreement = (seen.x * direction.x + seen.y * direction.y) / seen.length()
+    if agreement > best_match { (best, best_match) = (next, agreement) }
+  }
+
+  best
+}
 
 pub fn wilds_round(middle: Placed) -> List<Placed> {
   placing.tiles_round(middle, horizon).filter(placed => land.plot_at(placed.stance.tile) is none)

@@ -1,0 +1,33 @@
+// The keyboard's commands.
+import widgets/shortcuts { Command }
+import ./hand
+import ./plane/disk { Point }
+import ./rules/land
+import ./viewpoint
+
+pub type Action = step(x: Int, y: Int) | go_home
+
+pub const commands: List<Command<Action>> = [
+  Command { id: :step(0, 1), label: "Step up", keys: "up" },
+  Command { id: :step(0, -1), label: "Step down", keys: "down" },
+  Command { id: :step(-1, 0), label: "Step left", keys: "left" },
+  Command { id: :step(1, 0), label: "Step right", keys: "right" },
+  Command { id: :go_home, label: "Glide to the shrine", keys: "h" },
+]
+
+var listener = shortcuts.Listener()
+
+pub fn hear(event: KeyEvent) {
+  if @listener.press(event, commands) is some(chosen) { run(chosen) }
+}
+
+pub fn run(chosen: Action) {
+  match chosen {
+    :step(x, y) => {
+      hand.leave()
+      Window.focus("land")
+      viewpoint.step(Point { x: F64(x), y: F64(y) })
+    }
+    :go_home => viewpoint.glide_to_plot(land.shrine)
+  }
+}

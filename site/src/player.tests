@@ -1,0 +1,60 @@
+// Helpers that play the page as a person would.
+import test_tabs { BrowserTab, css, open_tab, wait }
+import ./plane/camera { Camera }
+import ./plane/disk { Point }
+import ./plane/placing
+import ./plane/sight
+import ./rules/land { Plot }
+
+// A tab, with a camera that's kept where the page's own should be.
+pub data Player { tab: BrowserTab, camera: Camera }
+
+pub fn Player.new() -> Player {
+  tab = open_tab("/")
+  tab.set_frame_rate(5)
+  wait(200ms)
+  Player { tab, camera: sight.opening_camera() }
+}
+
+pub fn Player.pixel(self, seen: Point) -> (F64, F64) {
+  radius = @tab.bounding_box(css("#land")).width / 2.0
+  ((1.0 + seen.x) * radius, (1.0 - seen.y) * radius)
+}
+
+// Where a point of a plot should be in the disk.
+pub fn Player.seen(self, plot: Plot, x: F64 = 0.0, y: F64 = 0.0) -> Point {
+  sight.frame_of(@camera, plot).apply(placing.on_tile(x, y))
+}
+
+pub fn Player.point(self, seen: Point) {
+  (x, y) = @pixel(seen)
+  @tab.point_at(css("#land"), x, y)
+}
+
+pub fn Player.hover(self, plot: Plot) { @point(@seen(plot)) }
+
+pub fn Player.click(self, plot: Plot) { @drag([plot]) }
+
+pub fn Player.drag(self, plots: [Plot]) {
+  @hover(plots[0])
+  @tab.pointer_down()
+  for plot in plots[1..] { @hover(plot) }
+  @tab.pointer_up()
+}
+
+// Waits for a glide to the plot, which the test has just set off.
+pub fn Player.arrive(edit self, plot: Plot) {
+  wait(1800ms)
+  @camera.glide_to(sight.center_of(plot))
+  @camera.finish_glide()
+}
+
+// The color of the landscape at a point of a plot, as in "#4fa8c9".
+pub fn Player.color(self, plot: Plot, x: F64 = 0.0, y: F64 = 0.0) -> Text {
+  wait(200ms)
+  (across, down) = @pixel(@seen(plot, x: x, y: y))
+  color = @tab.color_at(css("#landscape"), across, down)
+  "#{color.r.hex(2)}{color.g.hex(2)}{color.b.hex(2)}"
+}
+
+pub fn Player.text(self, selector: Str) -> Text { @tab.texts(css(selector)).join(" | ") }

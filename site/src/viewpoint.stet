@@ -1,0 +1,42 @@
+// Where the player is looking. Nothing here can reach what has been built.
+import ./plane/disk { Point }
+import ./plane/sight
+import ./rules/land { Plot }
+
+pub var camera = sight.opening_camera()
+
+pub live middle = sight.middle_tile(@camera)
+pub live wilds = sight.wilds_round(@middle)
+
+pub fn drag(from: Point, to: Point) { @camera.drag(from, to) }
+
+// Centers on the tile that's seen at a point of the disk.
+pub fn glide_to_seen(seen: Point) {
+  tile = sight.tile_at(@camera, seen.limited_to(disk.radius_at(sight.horizon - 0.1))) else return
+  glide_to(tile.frame.center())
+}
+
+pub fn glide_to_plot(plot: Plot) { glide_to(sight.center_of(plot)) }
+
+// A step counts from where a glide would have ended, so quick presses aren't lost.
+pub fn step(direction: Point) {
+  var settled = copy @camera
+  settled.finish_glide()
+  glide_to(sight.tile_toward(settled, direction).frame.center())
+}
+
+fn glide_to(ground: Point) {
+  @camera.glide_to(ground)
+  if Window.matches_media("(prefers-reduced-motion: reduce)") { @camera.finish_glide() }
+}
+
+task glide {
+  run while @camera.target is not none
+
+  var last_frame = await Window.next_frame()
+  loop {
+    now = await Window.next_frame()
+    @camera.advance((now - last_frame) / 1000.0)
+    last_frame = now
+  }
+}
