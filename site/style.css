@@ -5,6 +5,7 @@
 :root {
   --font-heading: "Iowan Old Style", "Palatino Linotype", Palatino, Georgia, serif;
   --paper: light-dark(#f4ecd8, #1d2320);
+  --sheet: light-dark(#fffaec, #2a322d);
   --gold: #c9a24a;
 }
 
@@ -41,6 +42,7 @@ h1 { font-size: 1.6rem; line-height: 1.05 }
   box-shadow: 0 0 0 2px var(--gold), 0 0 0 7px #3a2a22, 0 8px 28px 6px rgb(40 25 10 / 0.3);
 }
 
+.disk.aiming { cursor: crosshair }
 .disk canvas { position: absolute; inset: 0; width: 100%; height: 100%; border-radius: 50% }
 
 .corner { position: absolute; display: flex; gap: 0.35rem }

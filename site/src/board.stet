@@ -3,10 +3,10 @@ import browser
 import ./draw/brush { Lens }
 import ./draw/landscape { Easel }
 import ./draw/sprites { Sprites }
+import ./game
 import ./hand
 import ./plane/disk { Isometry }
 import ./rules/layout { Layout }
-import ./rules/survey { Survey }
 import ./viewpoint
 
 // Sizes a canvas to the screen's own pixels, and sets it up for drawing in CSS pixels.
@@ -33,9 +33,14 @@ fn keep_landscape_painted(canvas: HTMLCanvasElement) {
   loop {
     _ = await Window.next_frame()
     easel = easel_for(canvas, sprites) else continue
-    layout = Layout.starter()
-    wanted = Painted { motion: easel.camera.motion, layout, pixels: canvas.width, lens: easel.lens }
-    if painted != wanted { landscape.paint(easel, Survey(layout), viewpoint.wilds) }
+    wanted = Painted {
+      motion: easel.camera.motion,
+      layout: game.layout,
+      pixels: canvas.width,
+      lens: easel.lens,
+    }
+
+    if painted != wanted { landscape.paint(easel, game.survey, viewpoint.wilds) }
     painted = wanted
   }
 }
@@ -47,6 +52,9 @@ pub view Board() {
     role="application"
     aria-label="The land"
     tabindex="0"
+    class.aiming={hand.tool != :look}
+    on.keydown.enter={hand.use_in_middle()}
+    on.keydown.space.prevent={hand.use_in_middle()}
     on.pointerdown={hand.press(event)}
     on.pointermove={hand.move(event)}
     on.pointerup={hand.lift(event)}

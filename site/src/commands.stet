@@ -1,11 +1,13 @@
 // The keyboard's commands.
 import widgets/shortcuts { Command }
+import ./game
 import ./hand
 import ./plane/disk { Point }
 import ./rules/land
+import ./tools { Tool }
 import ./viewpoint
 
-pub type Action = step(x: Int, y: Int) | go_home
+pub type Action = step(x: Int, y: Int) | go_home | choose(Tool) | undo | redo
 
 pub const commands: List<Command<Action>> = [
   Command { id: :step(0, 1), label: "Step up", keys: "up" },
@@ -13,12 +15,18 @@ pub const commands: List<Command<Action>> = [
   Command { id: :step(-1, 0), label: "Step left", keys: "left" },
   Command { id: :step(1, 0), label: "Step right", keys: "right" },
   Command { id: :go_home, label: "Glide to the shrine", keys: "h" },
+  Command { id: :undo, label: "Undo", keys: "mod+z" },
+  Command { id: :redo, label: "Redo", keys: "mod+shift+z" },
 ]
+
+const tool_commands: List<Command<Action>> = Tool.all.map(tool => {
+  Command { id: Action.choose(tool), label: tool.label, keys: tool.shortcut }
+})
 
 var listener = shortcuts.Listener()
 
 pub fn hear(event: KeyEvent) {
-  if @listener.press(event, commands) is some(chosen) { run(chosen) }
+  if @listener.press(event, commands + tool_commands) is some(chosen) { run(chosen) }
 }
 
 pub fn run(chosen: Action) {
@@ -29,5 +37,8 @@ pub fn run(chosen: Action) {
       viewpoint.step(Point { x: F64(x), y: F64(y) })
     }
     :go_home => viewpoint.glide_to_plot(land.shrine)
+    :choose(tool) => hand.choose(tool)
+    :undo => game.undo_stroke()
+    :redo => game.redo_stroke()
   }
 }

@@ -1,37 +1,86 @@
-// What the mouse and fingers do on the disk.
+// What the mouse and fingers do on the disk, with the chosen tool.
 import extra/gestures { Motion }
+import widgets/toasts
 import ./draw/brush { Lens }
+import ./game
 import ./plane/disk { Point }
 import ./plane/sight
-import ./rules/land
+import ./rules/estate { Refusal }
+import ./rules/land { Plot }
+import ./rules/steps
+import ./tools { Tool }
 import ./viewpoint
 
+// A plot that's narrower than this many pixels is too small to aim at. A click glides to it.
+const least_target = 14.0
+
+// A stroke paints. `last` is the plot that it was on, or none while it's off the workable land.
+data Stroke { last: Plot?, has_complained: Bool = false }
+
+pub var tool = Tool.look
+
 var pointers = gestures.Pointers.new()
+var stroke: Stroke? = none
 
 // Where the mouse is in the disk.
 var hovered: Point? = none
 
-// The tile under the mouse, or else the one in the middle.
-pub live tile = (if @hovered is some(seen) { sight.tile_at(viewpoint.camera, seen) } else { none })
-  else viewpoint.middle
+live hovered_tile = if @hovered is some(seen) {
+  sight.tile_at(viewpoint.camera, seen)
+} else {
+  none
+}
 
+// The tile under the mouse, or else the one in the middle.
+pub live tile = @hovered_tile else viewpoint.middle
 pub live plot = land.plot_at(@tile.stance.tile)
+
+pub fn choose(chosen: Tool) {
+  @tool = chosen
+  @stroke = none
+}
 
 fn lens_of(event: PointerEvent) -> Lens { Lens { radius: event.width / 2.0 } }
 fn seen_at(event: PointerEvent) -> Point { lens_of(event).to_disk(event.x, event.y) }
 
-pub fn press(event: PointerEvent) { @pointers.press(event) }
+// The plot under the pointer, if it's large enough to work on.
+fn target_of(event: PointerEvent) -> Plot? {
+  found = try sight.plot_at(viewpoint.camera, seen_at(event))
+  width = lens_of(event).tile_width(sight.frame_of(viewpoint.camera, found).center())
+  if width >= least_target { found } else { none }
+}
+
+// Nothing is laid yet, since a second finger may still turn this into a move of the view.
+pub fn press(event: PointerEvent) {
+  @pointers.press(event)
+  @stroke = none
+  if @pointers.count() > 1 or event.button != 0 or not @tool.paints() { return }
+  if target_of(event) is some(first) {
+    @stroke = Stroke { last: first }
+    game.begin_stroke()
+  }
+}
 
 pub fn move(event: PointerEvent) {
   @hovered = if event.touch { none } else { seen_at(event) }
-  if @pointers.move(event) is some(motion) { pan(motion, lens_of(event)) }
+  motion = @pointers.move(event) else return
+  if @stroke is none { pan(motion, lens_of(event)) } else { extend_stroke(target_of(event)) }
 }
 
 pub fn lift(event: PointerEvent) {
-  if @pointers.lift(event) { viewpoint.glide_to_seen(seen_at(event)) }
+  @stroke = none
+  if not @pointers.lift(event) { return }
+  if event.button == 0 and @tool != :look and target_of(event) is some(target) {
+    use_once(target)
+  } else {
+    viewpoint.glide_to_seen(seen_at(event))
+  }
 }
 
-pub fn cancel(event: PointerEvent) { @pointers.cancel(event) }
+pub fn cancel(event: PointerEvent) {
+  @stroke = none
+  @pointers.cancel(event)
+}
 
 pub fn leave() { @hovered = none }
 
@@ -47,4 +96,57 @@ pub fn scroll(event: PointerEvent) {
 fn pan(motion: Motion, lens: Lens) {
   from = lens.to_disk(motion.x - motion.dx, motion.y - motion.dy)
   viewpoint.drag(from, lens.to_disk(motion.x, motion.y))
+}
+
+fn extend_stroke(target: Plot?) {
+  var current = copy @stroke else return
+  for along in plots_between(current.last, target) {
+    if use_on(along) is some(:too_poor(cost)) and not current.has_complained {
+      complain(:too_poor(cost))
+      current.has_complained = true
+    }
+  }
+
+  current.last = target
+  @stroke = current
+}
+
+// A quick drag skips plots, so a stroke is filled in along the shortest way.
+fn plots_between(from: Plot?, to: Plot?) -> List<Plot> {
+  match (from, to) {
+    (some(start), some(end)) => steps.overland_to(end).way(start) else []
+    (some(only), none) | (none, some(only)) => [only]
+    (none, none) => []
+  }
+}
+
+// Uses the tool on the tile that's in the middle, or that the view is gliding to.
+pub fn use_in_middle() {
+  match land.plot_at(viewpoint.destination().stance.tile) {
+    some(target) => use_once(target)
+    none => toasts.show("Your land ends six steps from the shrine.", kind: :warning)
+  }
+}
+
+fn use_once(target: Plot) {
+  game.begin_stroke()
+  if use_on(target) is some(refusal) { complain(refusal) }
+}
+
+fn use_on(target: Plot) -> Refusal? {
+  if @tool.piece is some(piece) { return game.lay(target, piece) }
+  if @tool == :clear { game.clear(target) }
+  none
+}
+
+fn complain(refusal: Refusal) {
+  message = match refusal {
+    :spring => "Nothing can be built on a spring."
+    :occupied(piece) if piece == @tool.piece => return
+    :occupied(piece) => "There's a {piece.name} there. Clear it first."
+    :too_poor(cost) =>
+      "That takes {cost.with_noun("sack", "sacks")} of rice, and you have {game.rice}."
+  }
+
+  toasts.show(message, kind: :warning, duration: 3s)
 }

@@ -1,10 +1,13 @@
 // Helpers that play the page as a person would.
+import json
 import test_tabs { BrowserTab, css, open_tab, wait }
 import ./plane/camera { Camera }
 import ./plane/disk { Point }
 import ./plane/placing
 import ./plane/sight
+import ./rules/estate { Estate }
 import ./rules/land { Plot }
+import ./rules/layout { Layout, Piece }
 
 // A tab, with a camera that's kept where the page's own should be.
 pub data Player { tab: BrowserTab, camera: Camera }
@@ -58,3 +61,14 @@ pub fn Player.color(self, plot: Plot, x: F64 = 0.0, y: F64 = 0.0) -> Text {
 }
 
 pub fn Player.text(self, selector: Str) -> Text { @tab.texts(css(selector)).join(" | ") }
+
+// The layout that the page has saved.
+pub fn Player.layout(self) -> Layout {
+  saved = @tab.stored(:local, "paddies") else return Layout.starter()
+  json.decode<Estate>(json.parse(saved).at("estate").json()).layout
+}
+
+pub fn Player.pieces(self, plots: [Plot]) -> List<Piece> {
+  layout = @layout()
+  plots.map(plot => layout.at(plot))
+}

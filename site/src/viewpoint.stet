@@ -1,5 +1,7 @@
 // Where the player is looking. Nothing here can reach what has been built.
+import ./plane/camera { Camera }
 import ./plane/disk { Point }
+import ./plane/placing { Placed }
 import ./plane/sight
 import ./rules/land { Plot }
 
@@ -18,11 +20,17 @@ pub fn glide_to_seen(seen: Point) {
 
 pub fn glide_to_plot(plot: Plot) { glide_to(sight.center_of(plot)) }
 
-// A step counts from where a glide would have ended, so quick presses aren't lost.
 pub fn step(direction: Point) {
-  var settled = copy @camera
-  settled.finish_glide()
-  glide_to(sight.tile_toward(settled, direction).frame.center())
+  glide_to(sight.tile_toward(settled(), direction).frame.center())
+}
+
+pub fn destination() -> Placed { sight.middle_tile(settled()) }
+
+// Keys count from where a glide will end, so that quick presses aren't lost.
+fn settled() -> Camera {
+  var later = copy @camera
+  later.finish_glide()
+  later
 }
 
 fn glide_to(ground: Point) {

@@ -83,6 +83,15 @@ pub fn Brush.fill(self, shape: Shape, color: Str) {
   @pen.fill()
 }
 
+// Fills a shape together with a copy of `spoke` that's turned toward each of the sides.
+pub fn Brush.fill_joined(self, hub: Shape, spoke: Shape, sides: [Side], color: Str) {
+  @pen.begin_path()
+  @trace(hub)
+  for side in sides { @facing(side).trace(spoke) }
+  @pen.fill_style = color
+  @pen.fill()
+}
+
 pub fn Brush.stroke(self, shape: Shape, color: Str, pixels: F64) {
   @pen.begin_path()
   @trace(shape)
@@ -93,8 +102,8 @@ pub fn Brush.stroke(self, shape: Shape, color: Str, pixels: F64) {
 }
 
 fn Brush.trace(self, shape: Shape) {
-  for point in if @width < rough_width { shape.rough[..] } else { shape.fine[..] } {
+  for at, point in if @width < rough_width { shape.rough[..] } else { shape.fine[..] } {
     pixel = @lens.to_pixel(@frame.apply(point))
-    @pen.line_to(pixel.x, pixel.y)
+    if at == 0 { @pen.move_to(pixel.x, pixel.y) } else { @pen.line_to(pixel.x, pixel.y) }
   }
 }

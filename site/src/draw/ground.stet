@@ -85,8 +85,7 @@ pub fn paint_piece(brush: Brush, plot: Plot, survey: Survey) {
 }
 
 fn paint(brush: Brush, shapes: Channel, sides: [Side], color: Str) {
-  brush.fill(shapes.hub, color)
-  for side in sides { brush.facing(side).fill(shapes.spoke, color) }
+  brush.fill_joined(shapes.hub, shapes.spoke, sides, color)
 }
 
 fn sides_where(plot: Plot, joins: fn(Plot) -> Bool) -> List<Side> {

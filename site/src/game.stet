@@ -1,0 +1,76 @@
+// The game in progress, which is kept in the browser.
+import json { Json }
+import storage
+import extra/undo
+import ./rules/estate { Estate, Refusal }
+import ./rules/land { Plot }
+import ./rules/layout { Layout, Piece }
+import ./rules/survey { Survey }
+
+data Saved { estate: Estate }
+Saved is Json
+
+fn new_game() -> Saved { Saved { estate: Estate(Layout.starter()) } }
+
+live slot = storage.slot("paddies", new_game(), on.outside_change: forget_stale_history())
+
+pub live layout = @slot.value.estate.layout
+pub live rice = @slot.value.estate.rice()
+pub live survey = Survey(@layout)
+
+var history = undo.History<Layout>.new(max_steps: 200)
+
+// The layout as this tab last left it.
+var own_layout: Layout? = none
+
+// While this is true, changes join the latest step of the history.
+var is_mid_stroke = false
+
+pub live can_undo = @history.can_undo()
+pub live can_redo = @history.can_redo()
+
+// The changes from now until the next call are undone together.
+pub fn begin_stroke() { @is_mid_stroke = false }
+
+pub fn lay(plot: Plot, piece: Piece) -> Refusal? {
+  before = copy @layout
+  refusal = @slot.change(it => it.estate.lay(plot, piece))
+  remember(before)
+  refusal
+}
+
+pub fn clear(plot: Plot) {
+  before = copy @layout
+  @slot.change(it => it.estate.clear(plot))
+  remember(before)
+}
+
+fn remember(take before: Layout) {
+  if before == @layout { return }
+  if not @is_mid_stroke { @history.record(before) }
+  @is_mid_stroke = true
+  @own_layout = @layout
+}
+
+pub fn undo_stroke() {
+  var wanted = copy @layout
+  if @history.undo(edit wanted) { restore(wanted) }
+}
+
+pub fn redo_stroke() {
+  var wanted = copy @layout
+  if @history.redo(edit wanted) { restore(wanted) }
+}
+
+fn restore(wanted: Layout) {
+  @slot.change(it => it.estate.restore(wanted))
+  @is_mid_stroke = false
+  @own_layout = @layout
+}
+
+// Undo would erase what another tab has built.
+fn forget_stale_history() {
+  if @own_layout == @layout { return }
+  @history.clear()
+  @is_mid_stroke = false
+}

@@ -1,0 +1,140 @@
+import test_tabs { css, wait }
+import ./player { Player }
+import ./rules/layout { Layout }
+
+with test_tabs
+
+test "a click lays a piece, which is paid for, drawn, and still there after a reload" {
+  player = Player()
+  player.tab.click("Canal")
+  player.click(4)
+  expect player.text("#rice") == "28" and player.color(4) == "#62b6d3"
+  player.tab.reload()
+  expect player.text("#rice") == "28" and player.color(4) == "#62b6d3"
+}
+
+test "a drag lays an unbroken lane round what's in the way, and is undone in one step" {
+  player = Player()
+  player.tab.press("4")
+  player.drag([21, 6, 10, 30])
+  expect player.pieces([21, 6, 10, 30]) == [:lane, :hamlet, :hamlet, :lane]
+  player.drag([14, 16])
+  expect player.pieces([14, 4, 16]) == [:lane, :lane, :lane] and player.text("#rice") == "25"
+  player.tab.click("Undo")
+  expect player.pieces([21, 14, 4, 16]) == [:lane, :meadow, :meadow, :meadow]
+  player.tab.press("ctrl+z")
+  expect player.layout() == Layout.starter() and player.tab.is_disabled("Undo")
+  player.tab.click("Redo")
+  expect player.pieces([21, 30, 4]) == [:lane, :lane, :meadow] and player.text("#rice") == "28"
+}
+
+test "a stroke that's flung to the rim lays just its first plot" {
+  player = Player()
+  player.tab.click("Lane")
+  player.drag([4, 38])
+  expect player.pieces([4, 14, 38]) == [:lane, :meadow, :meadow]
+}
+
+test "each refusal is explained, and costs nothing" {
+  player = Player()
+  player.tab.click("Granary")
+  player.click(0)
+  expect player.tab.is_visible("Nothing can be built on a spring.")
+  player.click(1)
+  expect player.tab.is_visible("There's a paddy there. Clear it first.")
+  player.click(4)
+  player.click(21)
+  expect player.tab.is_visible("That takes 25 sacks of rice, and you have 5.")
+  expect player.text("#rice") == "5" and player.pieces([1, 4, 21]) == [:paddy, :granary, :meadow]
+}
+
+test "clearing gives the rice back once" {
+  player = Player()
+  player.tab.click("Clear")
+  player.click(6)
+  player.click(6)
+  expect player.text("#rice") == "42"
+  player.tab.click("Undo")
+  expect player.layout() == Layout.starter()
+}
+
+test "a click on a plot that's too small to aim at glides there and lays nothing" {
+  var player = Player()
+  player.tab.click("Lane")
+  player.click(81)
+  player.arrive(81)
+  expect player.layout() == Layout.starter()
+  player.click(81)
+  expect player.pieces([81]) == [:lane]
+}
+
+test "a right click glides and lays nothing" {
+  var player = Player()
+  player.tab.click("Clear")
+  player.hover(52)
+  player.tab.right_click(css("#land"))
+  player.arrive(52)
+  expect player.layout() == Layout.starter() and player.color(52) == "#ecd9a5"
+}
+
+test "two fingers move the view and lay nothing" {
+  player = Player()
+  player.tab.click("Clear")
+  player.tab.finger_down(css("#land"), 300.0, 350.0)
+  player.tab.finger_down(css("#land"), 400.0, 350.0, finger: 2)
+  player.tab.finger_move(css("#land"), 300.0, 180.0)
+  player.tab.finger_move(css("#land"), 400.0, 180.0, finger: 2)
+  player.tab.finger_up()
+  player.tab.finger_up(finger: 2)
+  expect player.layout() == Layout.starter() and player.text("#place") == "Ring 0"
+}
+
+test "an interrupted stroke keeps what it laid, and goes no farther" {
+  player = Player()
+  player.tab.click("Hedge")
+  (from, to) = (player.pixel(player.seen(4)), player.pixel(player.seen(14)))
+  player.tab.finger_down(css("#land"), from.0, from.1)
+  player.tab.finger_move(css("#land"), to.0, to.1)
+  player.tab.cancel_touch()
+  player.hover(21)
+  expect player.pieces([4, 14, 21]) == [:hedge, :hedge, :meadow] and player.text("#rice") == "26"
+}
+
+test "the keyboard alone can build, even before a glide has ended" {
+  player = Player()
+  for key in ["4", "h", "right", "down", "enter"] { player.tab.press(key) }
+  expect player.text("#rice") == "29"
+}
+
+test "moving the view in every way loses nothing that was built" {
+  player = Player()
+  player.tab.click("Hedge")
+  player.drag([4, 14])
+  built = player.layout()
+  player.tab.click("Look")
+  for _ in 0..8 { player.drag([126, 0]) }
+  player.click(6)
+  player.tab.scroll_by(css("#land"), 300.0, -200.0)
+  for key in ["left", "up", "enter", "h"] { player.tab.press(key) }
+  wait(2s)
+  expect player.layout() == built and player.text("#place") == "Ring 0"
+}
+
+test "two tabs build on one estate, and neither can undo the other's work" {
+  (first, second) = (Player(), Player())
+  first.tab.click("Lane")
+  second.tab.click("Hedge")
+  first.click(4)
+  second.click(21)
+  expect first.pieces([4, 21]) == [:lane, :hedge] and first.text("#rice") == "27"
+  expect first.tab.is_disabled("Undo") and second.tab.is_enabled("Undo")
+}
+
+test "play goes on when the browser's storage is full" {
+  player = Player()
+  player.tab.set_storage_full(true)
+  player.tab.click("Canal")
+  player.click(14)
+  player.click(4)
+  expect player.text("#rice") == "26" and player.color(4) == "#62b6d3"
+}

@@ -1,0 +1,24 @@
+// The round buttons in the corners that the disk leaves free.
+import icons { Icon }
+import ../commands { Action }
+import ../game
+
+pub view Corners() {
+  <div class="corner bottom left">
+    <Round label="Undo" does={:undo} disabled={not game.can_undo}>
+      <Icon name={icons.undo_2}/>
+    </Round>
+    <Round label="Redo" does={:redo} disabled={not game.can_redo}>
+      <Icon name={icons.redo_2}/>
+    </Round>
+  </div>
+  <div class="corner bottom right">
+    <Round label="Glide to the shrine" does={:go_home}><Icon name={icons.locate_fixed}/></Round>
+  </div>
+}
+
+view Round(label: Str, does: Action, children: view(), ...button) {
+  <button class="icon" aria-label={label} data-tip={label} on.click={commands.run(does)} ...>
+    children()
+  </button>
+}
