@@ -22,6 +22,12 @@ body { background: var(--paper) }
 .game > header { grid-area: header }
 h1 { font-size: 1.6rem; line-height: 1.05 }
 
+.store { display: flex; gap: 1.5rem; margin: 0.8rem 0 0 }
+.store div { display: flex; flex-direction: column-reverse }
+.store dd { margin: 0; font: 700 1.9rem/1.1 var(--font-heading); font-variant-numeric: lining-nums tabular-nums }
+.store dt { font-size: 0.8rem; font-weight: normal; color: var(--muted-foreground) }
+#rice { color: var(--primary-text) }
+
 .stage {
   grid-area: stage;
   position: relative;

@@ -1,6 +1,7 @@
 import widgets/toasts
 import widgets/tooltips
 import ./board { Board }
+import ./bustle
 import ./commands
 import ./game
 import ./hand
@@ -12,7 +13,10 @@ view Page() {
   <main class="game" on.keydown={commands.hear(event)}>
     <header>
       <h1>"The Ever Roomier Paddies"</h1>
-      <p class="store"><strong id="rice">{game.rice.with_commas()}</strong> " in store"</p>
+      <dl class="store">
+        <div><dt>"sacks in store"</dt><dd id="rice">{game.rice.with_commas()}</dd></div>
+        <div><dt>"a minute"</dt><dd id="rate">"+{bustle.sacks_a_minute.with_commas()}"</dd></div>
+      </dl>
     </header>
     <Toolbar/>
     <div class="stage"><Board/><Corners/></div>

@@ -1,28 +1,17 @@
-// The disk, and the loop that draws it.
+// The disk. The landscape is on one canvas, and what moves is on another above it.
 import browser
+import ./bustle
 import ./draw/brush { Lens }
-import ./draw/landscape { Easel }
+import ./draw/easel { Easel }
+import ./draw/landscape
+import ./draw/life
+import ./draw/marks
 import ./draw/sprites { Sprites }
 import ./game
 import ./hand
 import ./plane/disk { Isometry }
 import ./rules/layout { Layout }
 import ./viewpoint
-
-// Sizes a canvas to the screen's own pixels, and sets it up for drawing in CSS pixels.
-fn easel_for(canvas: HTMLCanvasElement, sprites: Sprites) -> Easel? {
-  width = F64(canvas.client_width)
-  pixels = (width * window.device_pixel_ratio).round().to_int_clamped()
-  if pixels == 0 { return none }
-  if canvas.width != pixels {
-    canvas.width = pixels
-    canvas.height = pixels
-  }
-
-  pen = try canvas.get_context("2d")
-  pen.set_transform(F64(pixels) / width, 0, 0, F64(pixels) / width, 0, 0)
-  Easel { pen, lens: Lens { radius: width / 2.0 }, camera: viewpoint.camera, sprites }
-}
 
 // All that the landscape's picture depends on.
 data Painted { motion: Isometry, layout: Layout, pixels: Int, lens: Lens }
@@ -32,7 +21,7 @@ fn keep_landscape_painted(canvas: HTMLCanvasElement) {
   var painted: Painted? = none
   loop {
     _ = await Window.next_frame()
-    easel = easel_for(canvas, sprites) else continue
+    easel = Easel.on(canvas, viewpoint.camera, sprites) else continue
     wanted = Painted {
       motion: easel.camera.motion,
       layout: game.layout,
@@ -43,6 +32,27 @@ fn keep_landscape_painted(canvas: HTMLCanvasElement) {
     if painted != wanted { landscape.paint(easel, game.survey, viewpoint.wilds) }
     painted = wanted
   }
+}
+
+fn keep_life_painted(canvas: HTMLCanvasElement) {
+  sprites = Sprites()
+  loop {
+    _ = await Window.next_frame()
+    if Easel.on(canvas, viewpoint.camera, sprites) is some(easel) { paint_life(easel) }
+  }
+}
+
+fn paint_life(easel: Easel) {
+  easel.wipe()
+  life.paint_current(easel, game.survey, bustle.beats)
+  marks.outline(easel, hand.tile)
+  if hand.plot is some(plot) and game.layout.at(plot) == :hamlet {
+    marks.route(easel, game.survey, plot)
+  }
+
+  life.paint_carriers(easel, bustle.traffic, bustle.beats)
+  marks.troubles(easel, game.survey)
+  life.paint_deliveries(easel, bustle.deliveries, bustle.beats)
 }
 
 pub view Board() {
@@ -68,5 +78,6 @@ pub view Board() {
       aria-hidden="true"
       on.mount={await keep_landscape_painted(element)}
     ></canvas>
+    <canvas id="life" aria-hidden="true" on.mount={await keep_life_painted(element)}></canvas>
   </div>
 }

@@ -1,5 +1,6 @@
 // The keyboard's commands.
 import widgets/shortcuts { Command }
+import ./bustle
 import ./game
 import ./hand
 import ./plane/disk { Point }
@@ -7,7 +8,7 @@ import ./rules/land
 import ./tools { Tool }
 import ./viewpoint
 
-pub type Action = step(x: Int, y: Int) | go_home | choose(Tool) | undo | redo
+pub type Action = step(x: Int, y: Int) | go_home | choose(Tool) | undo | redo | pause
 
 pub const commands: List<Command<Action>> = [
   Command { id: :step(0, 1), label: "Step up", keys: "up" },
@@ -17,6 +18,7 @@ pub const commands: List<Command<Action>> = [
   Command { id: :go_home, label: "Glide to the shrine", keys: "h" },
   Command { id: :undo, label: "Undo", keys: "mod+z" },
   Command { id: :redo, label: "Redo", keys: "mod+shift+z" },
+  Command { id: :pause, label: "Pause or resume", keys: "p" },
 ]
 
 const tool_commands: List<Command<Action>> = Tool.all.map(tool => {
@@ -40,5 +42,6 @@ pub fn run(chosen: Action) {
     :choose(tool) => hand.choose(tool)
     :undo => game.undo_stroke()
     :redo => game.redo_stroke()
+    :pause => bustle.toggle_pause()
   }
 }

@@ -45,6 +45,8 @@ pub fn clear(plot: Plot) {
   remember(before)
 }
 
+pub fn earn(sacks: Size) { @slot.change(it => it.estate.earn(sacks)) }
+
 fn remember(take before: Layout) {
   if before == @layout { return }
   if not @is_mid_stroke { @history.record(before) }

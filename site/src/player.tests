@@ -12,8 +12,10 @@ import ./rules/layout { Layout, Piece }
 // A tab, with a camera that's kept where the page's own should be.
 pub data Player { tab: BrowserTab, camera: Camera }
 
+// The game starts paused, so that the rice only changes when a test means it to.
 pub fn Player.new() -> Player {
   tab = open_tab("/")
+  tab.press("p")
   tab.set_frame_rate(5)
   wait(200ms)
   Player { tab, camera: sight.opening_camera() }

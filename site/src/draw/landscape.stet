@@ -1,30 +1,23 @@
 // Paints everything that stands still. It's only painted again when the view or the layout changes.
 import browser
 import math
-import ../plane/camera { Camera }
 import ../plane/placing { Placed }
-import ../plane/sight
-import ../rules/land { Plot }
+import ../rules/land
 import ../rules/survey { Survey }
-import ./brush { Brush, Lens }
+import ./easel { Easel }
 import ./ground
 import ./scenery
-import ./sprites { Prop, Sprites }
+import ./sprites { Prop }
 
 // Tiles that are narrower than this many pixels are lost in the mist.
 const least_width = 1.5
-
-// What a picture is drawn with, and from where.
-pub data Easel { pen: CanvasRenderingContext2D, lens: Lens, camera: Camera, sprites: Sprites }
-
-pub fn Easel.brush(self, plot: Plot) -> Brush { Brush(@pen, @lens, sight.frame_of(@camera, plot)) }
 
 pub fn paint(easel: Easel, survey: Survey, wilds: [Placed]) {
   easel.pen.fill_style = "#3f6b58"
   easel.pen.fill_rect(0, 0, 2.0 * easel.lens.radius, 2.0 * easel.lens.radius)
   var props = List<Prop>()
   for wild in wilds {
-    brush = Brush(easel.pen, easel.lens, easel.camera.motion.after(wild.frame))
+    brush = easel.brush_on(wild)
     if brush.width < 2.0 * least_width { continue }
     ground.paint_wild(brush, luck_of(wild))
     props.append(scenery.on_wild(brush, luck_of(wild)))

@@ -1,5 +1,6 @@
 // The round buttons in the corners that the disk leaves free.
 import icons { Icon }
+import ../bustle
 import ../commands { Action }
 import ../game
 
@@ -13,6 +14,13 @@ pub view Corners() {
     </Round>
   </div>
   <div class="corner bottom right">
+    <Round
+      label={if bustle.is_paused { "Resume" } else { "Pause" }}
+      does={:pause}
+      class.primary={bustle.is_paused}
+    >
+      if bustle.is_paused { <Icon name={icons.play}/> } else { <Icon name={icons.pause}/> }
+    </Round>
     <Round label="Glide to the shrine" does={:go_home}><Icon name={icons.locate_fixed}/></Round>
   </div>
 }

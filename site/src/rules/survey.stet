@@ -10,6 +10,7 @@ pub type Survey {
   pub readonly water: Water,
   pub readonly villages: List<Village>,
   pub readonly roads: Steps,
+  village_numbers: Map<Plot, Size>,
 }
   // The roads lead to every granary, over every plot that can be walked on.
   claim every plot in 0..plot_count {
@@ -23,16 +24,42 @@ pub fn Survey.new(layout: Layout) -> Survey {
   water = Water(layout)
   villages = villages.settle(layout, plot => if water.floods(plot) { 1 } else { 0 })
   roads = Steps(Terrain(plot => layout.at(plot).is_walkable(), plot => layout.at(plot) == :granary))
-  Survey { layout, water, villages, roads }
+  Survey { layout, water, villages, roads, village_numbers: number_by_village(villages) }
+}
+
+fn number_by_village(settled: [Village]) -> Map<Plot, Size> {
+  var numbers = Map<Plot, Size>()
+  for number, village in settled {
+    for plot in village.hamlets + village.paddies { numbers[plot] = number }
+  }
+
+  numbers
 }
 
 // The village that a hamlet is in, or that works a paddy.
 pub fn Survey.village_of(self, plot: Plot) -> read Village? {
-  @villages.first_where(village => village.hamlets.has(plot) or village.paddies.has(plot))
+  @villages.get(try @village_numbers.get(plot))
 }
 
 // The sacks that a hamlet's carrier takes on each trip.
 pub fn Survey.load_of(self, hamlet: Plot) -> Size {
   village = @village_of(hamlet) else return 0
   village.loads()[village.hamlets.find(hamlet) else return 0]
+}
+
+// Why something that's built isn't working.
+pub table Trouble | label: Str {
+  dry             | "Dry"
+  unworked        | "No hamlet"
+  no_road         | "No road"
+}
+
+pub fn Survey.trouble_at(self, plot: Plot) -> Trouble? {
+  match @layout.at(plot) {
+    :paddy if not @water.floods(plot) => :dry
+    :paddy if @village_of(plot) is none => :unworked
+    :canal | :bridge if not @water.flows_in(plot) => :dry
+    :hamlet if @roads.count(plot) is none => :no_road
+    else => none
+  }
 }

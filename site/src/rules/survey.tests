@@ -47,3 +47,8 @@ test "the starting hamlets are one village, and share its rice" {
   expect survey.roads.way(6) == [6, 20, 52, 126]
   expect survey.roads.way(10) == [10, 29, 74, 176]
 }
+
+test "what isn't working is told from what is" {
+  (survey, line) = line_of([:paddy, :paddy, :paddy, :canal, :hamlet, :lane])
+  expect line.map(plot => survey.trouble_at(plot)) == [:unworked, none, :dry, :dry, :no_road, none]
+}

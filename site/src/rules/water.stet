@@ -17,6 +17,9 @@ pub fn Water.new(layout: Layout) -> Water {
 // How far water has run to reach this canal, or none if it's dry. A spring counts 0.
 pub fn Water.run_to(self, plot: Plot) -> Size? { @flow.count(plot) }
 
+// The canal or spring that feeds this canal.
+pub fn Water.upstream_of(self, plot: Plot) -> Plot? { @flow.next(plot) }
+
 pub fn Water.flows_in(self, plot: Plot) -> Bool { @run_to(plot) is not none }
 
 // Whether the plot is a paddy that has water.

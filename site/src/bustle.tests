@@ -1,0 +1,50 @@
+import test_tabs { TestColor, css, wait }
+import ./player { Player }
+
+with test_tabs
+
+test "rice comes in at the rate that's shown, and not while the game is paused" {
+  player = Player()
+  expect player.text("#rate") == "+34"
+  player.tab.click("Resume")
+  wait(3500ms)
+  expect player.text("#rice") == "30"
+  wait(1s)
+  expect player.text("#rice") == "34"
+  wait(7s)
+  expect player.text("#rice") == "38"
+  player.tab.click("Pause")
+  wait(8s)
+  expect player.text("#rice") == "38"
+}
+
+test "a nearer granary shortens the trip, and undoing it keeps the rice that came in" {
+  player = Player()
+  player.tab.click("Granary")
+  player.click(21)
+
+  // One carrier now has a step to go and the other two, so a trip is five beats.
+  expect player.text("#rate") == "+48"
+  player.tab.click("Resume")
+  wait(3500ms)
+  expect player.text("#rice") == "9"
+  player.tab.click("Undo")
+  expect player.text("#rice") == "34" and player.text("#rate") == "+34"
+}
+
+test "a carrier is drawn on the plot that it has walked to" {
+  player = Player()
+  (x, y) = player.pixel(player.seen(20))
+  player.tab.point_at(css("#land"), 350.0, 600.0)
+  wait(200ms)
+  expect player.tab.color_at(css("#life"), x, y).a == 0
+  player.tab.press("p")
+
+  // The first step begins after a second, and ends after two.
+  wait(1500ms)
+  expect player.tab.color_at(css("#life"), x, y).a == 0
+  player.tab.set_frame_rate(30)
+  coat = TestColor { r: 44, g: 74, b: 138, a: 255 }
+  wait(480ms)
+  expect player.tab.color_at(css("#life"), x, y) == coat
+}

@@ -1,0 +1,67 @@
+// Draws what's there to explain the land: outlines, routes and labels.
+import browser
+import ../plane/disk { Point }
+import ../plane/placing { Placed }
+import ../rules/land { Plot }
+import ../rules/survey { Survey }
+import ./brush { whole_tile }
+import ./easel { Easel }
+
+pub const vermilion = "#c8452f"
+
+// A few white words on a colored pill, centered on a pixel.
+pub fn tag(easel: Easel, words: Str, at: Point, color: Str) {
+  pen = easel.pen
+  pen.font = "600 13px system-ui, sans-serif"
+  pen.text_align = :center
+  pen.text_baseline = :middle
+  half = max(pen.measure_text(words).width / 2.0 + 7.0, 10.0)
+  pen.begin_path()
+  pen.round_rect(at.x - half, at.y - 10.0, 2.0 * half, 20.0, 10.0)
+  pen.fill_style = color
+  pen.fill()
+  pen.fill_style = "white"
+  pen.fill_text(words, at.x, at.y + 0.5)
+}
+
+pub fn outline(easel: Easel, tile: Placed) {
+  brush = easel.brush_on(tile)
+  easel.pen.line_join = :round
+  brush.stroke(whole_tile, "rgb(255 255 255 / 0.95)", (brush.width / 40.0).clamp(1.5, 3.0))
+}
+
+// A line that runs straight along the ground from each point of the disk to the next.
+pub fn line(easel: Easel, points: [Point], color: Str, dashes: [F64] = []) {
+  pen = easel.pen
+  pen.begin_path()
+  for at in 1..points.size {
+    for part in 0..=24 {
+      pixel = easel.lens.to_pixel(disk.between(points[at - 1], points[at], F64(part) / 24.0))
+      pen.line_to(pixel.x, pixel.y)
+    }
+  }
+
+  pen.line_cap = :round
+  pen.line_width = 3
+  pen.stroke_style = color
+  pen.set_line_dash(dashes)
+  pen.stroke()
+  pen.set_line_dash(List<F64>())
+}
+
+// Dots the way that a hamlet's carrier takes.
+pub fn route(easel: Easel, survey: Survey, hamlet: Plot) {
+  way = survey.roads.way(hamlet) else return
+  line(easel, way.map(plot => easel.seen(plot)), "#8a5f23", dashes: [0.1, 8.0])
+}
+
+// Labels what's built but not working, where there's room for the words.
+pub fn troubles(easel: Easel, survey: Survey) {
+  for plot in land.plots {
+    trouble = survey.trouble_at(plot) else continue
+    seen = easel.seen(plot)
+    width = easel.lens.tile_width(seen)
+    if width < 30.0 { continue }
+    tag(easel, if width > 70.0 { trouble.label } else { "!" }, easel.lens.to_pixel(seen), "#6b4a32")
+  }
+}
