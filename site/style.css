@@ -7,6 +7,7 @@
   --paper: light-dark(#f4ecd8, #1d2320);
   --sheet: light-dark(#fffaec, #2a322d);
   --gold: #c9a24a;
+  --vermilion: #c8452f;
 }
 
 body { background: var(--paper) }
@@ -59,3 +60,16 @@ h1 { font-size: 1.6rem; line-height: 1.05 }
 .corner button { border-radius: 50% }
 
 .game > aside { grid-area: side; display: flex; flex-direction: column; gap: 0.75rem; overflow-y: auto }
+
+.sheet {
+  display: grid;
+  gap: 0.4rem;
+  padding: 0.75rem 0.9rem;
+  border: 1px solid light-dark(#e0d3b2, #3b453f);
+  border-radius: 0.6rem;
+  background: var(--sheet);
+  font-size: 0.85rem;
+  line-height: 1.4;
+}
+
+.sheet h2 { font-size: 1.1rem; line-height: 1.2 }

@@ -6,6 +6,7 @@ import ./commands
 import ./game
 import ./hand
 import ./panels/corners { Corners }
+import ./panels/drift { Drift }
 import ./panels/toolbar { Toolbar }
 import ./rules/land
 
@@ -24,6 +25,7 @@ view Page() {
       <p id="place">
         if hand.plot is some(plot) { "Ring {land.ring(plot)}" } else { "Beyond the border" }
       </p>
+      <Drift/>
     </aside>
     <toasts.ToastList/>
     <tooltips.Tooltips/>

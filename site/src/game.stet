@@ -6,6 +6,7 @@ import ./rules/estate { Estate, Refusal }
 import ./rules/land { Plot }
 import ./rules/layout { Layout, Piece }
 import ./rules/survey { Survey }
+import ./rules/twins
 
 data Saved { estate: Estate }
 Saved is Json
@@ -17,6 +18,7 @@ live slot = storage.slot("paddies", new_game(), on.outside_change: forget_stale_
 pub live layout = @slot.value.estate.layout
 pub live rice = @slot.value.estate.rice()
 pub live survey = Survey(@layout)
+pub live twin_lanes = twins.find(@survey)
 
 var history = undo.History<Layout>.new(max_steps: 200)
 

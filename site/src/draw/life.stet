@@ -5,6 +5,7 @@ import ../plane/disk { Point }
 import ../rules/carriers { Carrier, Delivery, Traffic }
 import ../rules/land { Plot }
 import ../rules/survey { Survey }
+import ../rules/twins { Twins }
 import ./easel { Easel }
 import ./marks
 import ./sprites { Prop }
@@ -72,4 +73,21 @@ pub fn paint_deliveries(easel: Easel, deliveries: [Delivery], beats: F64) {
   }
 
   easel.pen.global_alpha = 1.0
+}
+
+// A thread runs between two carriers on twin lanes, and says how many steps apart they are.
+pub fn paint_thread(easel: Easel, lanes: Twins, traffic: Traffic, beats: F64) {
+  left = traffic.carriers.get(lanes.rungs[0].left) else return
+  right = traffic.carriers.get(lanes.rungs[0].right) else return
+  gap = lanes.gap_between(nearest_plot(left, beats), nearest_plot(right, beats)) else return
+  (from, to) = (seen_at(easel, left, beats), seen_at(easel, right, beats))
+  marks.line(easel, [from, to], marks.vermilion, dashes: [5.0, 6.0])
+  middle = disk.between(from, to, 0.5)
+  if easel.lens.tile_width(middle) < 30.0 { return }
+  words = "{gap.with_noun("step", "steps")} apart"
+  marks.tag(easel, words, easel.lens.to_pixel(middle), marks.vermilion)
+}
+
+fn nearest_plot(carrier: Carrier, beats: F64) -> Plot {
+  if beats.floor_mod(1.0) < 0.5 { carrier.was_at } else { carrier.here }
 }

@@ -20,8 +20,6 @@ pub type Carrier {
 
 pub fn Carrier.new(home: Plot) -> Carrier { Carrier { home, here: home, was_at: home } }
 
-pub fn Carrier.steps_from_home(self) -> Size { @trail.size }
-
 // The way is chosen afresh at each step, so a new lane or granary is used at once.
 fn Carrier.walk(edit self, survey: Survey) -> Delivery? {
   spec was = old self
