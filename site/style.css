@@ -73,3 +73,7 @@ h1 { font-size: 1.6rem; line-height: 1.05 }
 }
 
 .sheet h2 { font-size: 1.1rem; line-height: 1.2 }
+.sheet > header { display: flex; align-items: baseline; justify-content: space-between; gap: 0.5rem }
+
+/* The words change as the mouse moves, and what's below them shouldn't jump. */
+.inspector { min-height: 7.2rem; align-content: start }

@@ -4,11 +4,11 @@ import ./board { Board }
 import ./bustle
 import ./commands
 import ./game
-import ./hand
 import ./panels/corners { Corners }
 import ./panels/drift { Drift }
+import ./panels/inspector { Inspector }
+import ./panels/rings { Rings }
 import ./panels/toolbar { Toolbar }
-import ./rules/land
 
 view Page() {
   <main class="game" on.keydown={commands.hear(event)}>
@@ -22,10 +22,9 @@ view Page() {
     <Toolbar/>
     <div class="stage"><Board/><Corners/></div>
     <aside>
-      <p id="place">
-        if hand.plot is some(plot) { "Ring {land.ring(plot)}" } else { "Beyond the border" }
-      </p>
+      <Inspector/>
       <Drift/>
+      <Rings/>
     </aside>
     <toasts.ToastList/>
     <tooltips.Tooltips/>

@@ -53,3 +53,21 @@ test "scrolling down moves the view down, toward the shrine" {
   player.tab.hover(css("h1"))
   expect player.text("#place") == "Ring 0"
 }
+
+test "the plot under the mouse is described" {
+  player = Player()
+  player.hover(10)
+  expect player.text("#piece, #place") == "Hamlet | Ring 2"
+  expect player.text("#report")
+    == "Its village of 2 hamlets works 4 paddies, "
+      + "and this carrier takes 2 sacks. The nearest granary is 3 steps away."
+}
+
+test "the rings count what's built in each" {
+  player = Player()
+  expect player.text(".count") == "3 of 4 | 5 of 12 | 2 of 28 | 2 of 64 | 2 of 148 | 0 of 340"
+  expect player.text("#total") == "With the shrine, that's 597 plots. On flat land it would be 85."
+  player.tab.click("Hedge")
+  player.click(21)
+  expect player.text(".current .count") == "3 of 28"
+}

@@ -45,6 +45,7 @@ fn keep_life_painted(canvas: HTMLCanvasElement) {
 fn paint_life(easel: Easel) {
   easel.wipe()
   life.paint_current(easel, game.survey, bustle.beats)
+  life.paint_ducks(easel, game.survey, bustle.beats)
   marks.outline(easel, hand.tile)
   if hand.plot is some(plot) and game.layout.at(plot) == :hamlet {
     marks.route(easel, game.survey, plot)

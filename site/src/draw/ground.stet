@@ -12,6 +12,7 @@ const grass: List<Text> = [
 
 const forest: List<Text> = ["#3f6b58", "#44725c", "#3b6654"]
 
+const lawn = "#e6dc8a"
 const water = "#4fa8c9"
 const paddy_water = "#8fcfc4"
 const dry_mud = "#c2a274"
@@ -49,8 +50,8 @@ pub fn paint_wild(brush: Brush, luck: Size) {
   paint_edges(brush)
 }
 
-pub fn paint_grass(brush: Brush, plot: Plot) {
-  brush.fill(whole_tile, grass[land.ring(plot)])
+pub fn paint_grass(brush: Brush, plot: Plot, is_enclosed: Bool) {
+  brush.fill(whole_tile, if is_enclosed { lawn } else { grass[land.ring(plot)] })
   for side in Side.all {
     if land.beside(plot, side) is none { brush.facing(side).fill(border, "#c8452f") }
   }

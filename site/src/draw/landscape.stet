@@ -26,7 +26,8 @@ pub fn paint(easel: Easel, survey: Survey, wilds: [Placed]) {
   brushes = land.plots
     .map(plot => (plot, easel.brush(plot)))
     .filter(((_, brush)) => brush.width > least_width)
-  for (plot, brush) in brushes { ground.paint_grass(brush, plot) }
+  enclosed = Set.of(survey.enclosures.flat_map(enclosure => enclosure.plots))
+  for (plot, brush) in brushes { ground.paint_grass(brush, plot, enclosed.has(plot)) }
   for (plot, brush) in brushes { ground.paint_piece(brush, plot, survey) }
   for (_, brush) in brushes { ground.paint_edges(brush) }
   for (plot, brush) in brushes { props.append(scenery.on_plot(brush, plot, survey)) }

@@ -1,4 +1,4 @@
-// Draws what moves: the carriers and the running water.
+// Draws what moves: the carriers, the ducks and the running water.
 import browser
 import math { tau }
 import ../plane/disk { Point }
@@ -6,8 +6,10 @@ import ../rules/carriers { Carrier, Delivery, Traffic }
 import ../rules/land { Plot }
 import ../rules/survey { Survey }
 import ../rules/twins { Twins }
+import ./brush { Brush }
 import ./easel { Easel }
 import ./marks
+import ./scenery
 import ./sprites { Prop }
 
 // A distant carrier is drawn as if on a tile this many pixels wide, to stay in sight.
@@ -36,6 +38,24 @@ fn carrier_props(easel: Easel, carrier: Carrier, beats: F64) -> List<Prop> {
   at = easel.lens.to_pixel(seen) + aside * width
   body = Prop { sprite: if stride.abs() > 0.6 { :striding } else { :walker }, at, width }
   if carrier.errand is :carrying(_) { [body, Prop { sprite: :sacks, at, width }] } else { [body] }
+}
+
+// A pair of ducks paddles round each enclosed paddy.
+pub fn paint_ducks(easel: Easel, survey: Survey, beats: F64) {
+  var props = List<Prop>()
+  for plot in survey.duck_paddies {
+    brush = easel.brush(plot)
+    if brush.width < 14.0 { continue }
+    for lead in [0.0, 0.9] { props.push(duck(brush, F64(plot) + lead + beats / 4.0)) }
+  }
+
+  easel.sprites.draw(easel.pen, props)
+}
+
+fn duck(brush: Brush, angle: F64) -> Prop {
+  (now, soon) = (Point.polar(0.5, angle), Point.polar(0.5, angle + 0.1))
+  prop = scenery.stand(brush, :duck, now.x, now.y, size: 1.25)
+  Prop { ..prop, faces_left: scenery.stand(brush, :duck, soon.x, soon.y).at.x < prop.at.x }
 }
 
 // Glints drift down each canal, away from its spring.

@@ -1,4 +1,5 @@
 // All that follows from a layout: where the water goes, who works what, and the way to a granary.
+import ./enclosures { Enclosure }
 import ./land { Plot, plot_count }
 import ./layout { Layout }
 import ./steps { Steps, Terrain }
@@ -8,6 +9,8 @@ import ./water { Water }
 pub type Survey {
   pub readonly layout: Layout,
   pub readonly water: Water,
+  pub readonly enclosures: List<Enclosure>,
+  pub readonly duck_paddies: Set<Plot>,
   pub readonly villages: List<Village>,
   pub readonly roads: Steps,
   village_numbers: Map<Plot, Size>,
@@ -22,9 +25,18 @@ pub fn Survey.new(layout: Layout) -> Survey {
   claim result.layout == layout
 
   water = Water(layout)
-  villages = villages.settle(layout, plot => if water.floods(plot) { 1 } else { 0 })
+  enclosures = enclosures.find(layout)
+  duck_paddies = Set.of(enclosures.flat_map(it => it.plots.filter(plot => water.floods(plot))))
+  villages = villages.settle(layout, plot => sacks_from(water.floods(plot), duck_paddies.has(plot)))
   roads = Steps(Terrain(plot => layout.at(plot).is_walkable(), plot => layout.at(plot) == :granary))
-  Survey { layout, water, villages, roads, village_numbers: number_by_village(villages) }
+  village_numbers = number_by_village(villages)
+  Survey { layout, water, enclosures, duck_paddies, villages, roads, village_numbers }
+}
+
+table sacks_from(is_flooded: Bool, has_ducks: Bool) -> Size {
+  false | _     => 0
+  true  | false => 1
+  true  | true  => 2
 }
 
 fn number_by_village(settled: [Village]) -> Map<Plot, Size> {
@@ -39,6 +51,10 @@ fn number_by_village(settled: [Village]) -> Map<Plot, Size> {
 // The village that a hamlet is in, or that works a paddy.
 pub fn Survey.village_of(self, plot: Plot) -> read Village? {
   @villages.get(try @village_numbers.get(plot))
+}
+
+pub fn Survey.enclosure_of(self, plot: Plot) -> read Enclosure? {
+  @enclosures.first_where(enclosure => enclosure.plots.has(plot))
 }
 
 // The sacks that a hamlet's carrier takes on each trip.

@@ -52,3 +52,12 @@ test "what isn't working is told from what is" {
   (survey, line) = line_of([:paddy, :paddy, :paddy, :canal, :hamlet, :lane])
   expect line.map(plot => survey.trouble_at(plot)) == [:unworked, none, :dry, :dry, :no_road, none]
 }
+
+test "ducks double the rice of an enclosed paddy" {
+  var layout = Layout.empty()
+  layout.put_all(:paddy, [1, 2])
+  layout.put(4, :hamlet)
+  layout.put_all(:hedge, [5, 6, 7])
+  survey = Survey(layout)
+  expect survey.duck_paddies == Set.of([Plot(1)]) and survey.load_of(4) == 3
+}

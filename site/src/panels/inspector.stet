@@ -1,0 +1,23 @@
+// Describes the outlined tile.
+import ../game
+import ../hand
+import ../rules/land
+import ../rules/report
+
+pub view Inspector() {
+  <section class="sheet inspector" aria-label="The outlined plot">
+    if hand.plot is some(plot) {
+      <header>
+        <h2 id="piece">{report.title(game.survey, plot)}</h2>
+        <span id="place" class="muted">"Ring {land.ring(plot)}"</span>
+      </header>
+      <p id="report">{report.sentences(game.survey, plot).join(" ")}</p>
+    } else {
+      <header>
+        <h2 id="piece">"The wilds"</h2>
+        <span id="place" class="muted">"Beyond the border"</span>
+      </header>
+      <p id="report">"They go on for ever, but they aren't yours."</p>
+    }
+  </section>
+}
