@@ -9,6 +9,7 @@ import ./draw/marks
 import ./draw/sprites { Sprites }
 import ./game
 import ./hand
+import ./measuring
 import ./plane/disk { Isometry }
 import ./rules/layout { Layout }
 import ./viewpoint
@@ -54,6 +55,7 @@ fn paint_life(easel: Easel) {
   for lanes in game.twin_lanes { life.paint_thread(easel, lanes, bustle.traffic, bustle.beats) }
   life.paint_carriers(easel, bustle.traffic, bustle.beats)
   marks.troubles(easel, game.survey)
+  if measuring.stretched is some(cord) { marks.cord(easel, cord) }
   life.paint_deliveries(easel, bustle.deliveries, bustle.beats)
 }
 

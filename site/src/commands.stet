@@ -18,6 +18,7 @@ pub const commands: List<Command<Action>> = [
   Command { id: :go_home, label: "Glide to the shrine", keys: "h" },
   Command { id: :undo, label: "Undo", keys: "mod+z" },
   Command { id: :redo, label: "Redo", keys: "mod+shift+z" },
+  Command { id: :choose(:look), label: "Put the tool down", keys: "escape" },
   Command { id: :pause, label: "Pause or resume", keys: "p" },
 ]
 

@@ -3,6 +3,7 @@ import extra/gestures { Motion }
 import widgets/toasts
 import ./draw/brush { Lens }
 import ./game
+import ./measuring
 import ./plane/disk { Point }
 import ./plane/sight
 import ./rules/estate { Refusal }
@@ -37,6 +38,7 @@ pub live plot = land.plot_at(@tile.stance.tile)
 
 pub fn choose(chosen: Tool) {
   @tool = chosen
+  measuring.pull_up()
   @stroke = none
 }
 
@@ -136,6 +138,7 @@ fn use_once(target: Plot) {
 fn use_on(target: Plot) -> Refusal? {
   if @tool.piece is some(piece) { return game.lay(target, piece) }
   if @tool == :clear { game.clear(target) }
+  if @tool == :measure { measuring.peg(target) }
   none
 }
 

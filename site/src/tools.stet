@@ -10,6 +10,7 @@ pub table Tool | label: Str | shortcut: Str | piece: Piece? {
   granary      | "Granary"  | "6"           | :granary
   hedge        | "Hedge"    | "7"           | :hedge
   clear        | "Clear"    | "8"           | none
+  measure | "Measure" | "9" | none
 }
 
 // Whether dragging uses the tool on each plot along the way. Otherwise it moves the view.
@@ -24,4 +25,5 @@ pub table Tool.hint(self) -> Str {
   :granary => "Each carrier walks to whichever granary is the fewest steps away."
   :hedge   => "Ring paddies with hedges or canals, and ducks move in to double their rice."
   :clear   => "Turns a plot back to meadow, and gives back all that it cost."
+  :measure => "Click one plot and then another, to pull a cord tight between them."
 }

@@ -2,12 +2,14 @@
 import browser
 import ../plane/disk { Point }
 import ../plane/placing { Placed }
+import ../rules/cord { Cord }
 import ../rules/land { Plot }
 import ../rules/survey { Survey }
 import ./brush { whole_tile }
 import ./easel { Easel }
 
 pub const vermilion = "#c8452f"
+const indigo = "#2c4a8a"
 
 // A few white words on a colored pill, centered on a pixel.
 pub fn tag(easel: Easel, words: Str, at: Point, color: Str) {
@@ -63,5 +65,20 @@ pub fn troubles(easel: Easel, survey: Survey) {
     width = easel.lens.tile_width(seen)
     if width < 30.0 { continue }
     tag(easel, if width > 70.0 { trouble.label } else { "!" }, easel.lens.to_pixel(seen), "#6b4a32")
+  }
+}
+
+// Draws a cord with its steps counted along it, and the longer way round in dots.
+pub fn cord(easel: Easel, stretched: Cord) {
+  if stretched.sag() > 0 and stretched.way_round is some(way_round) {
+    line(easel, way_round.map(plot => easel.seen(plot)), indigo, dashes: [0.1, 6.0])
+  }
+
+  points = stretched.way.map(plot => easel.seen(plot))
+  line(easel, points, indigo)
+  for count, seen in points {
+    if count == 0 or count == stretched.length() or easel.lens.tile_width(seen) > 30.0 {
+      tag(easel, "{count}", easel.lens.to_pixel(seen.limited_to(0.965)), indigo)
+    }
   }
 }

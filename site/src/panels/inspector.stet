@@ -1,12 +1,19 @@
-// Describes the outlined tile.
+// Describes the measuring cord if it's out, and otherwise the outlined tile.
 import ../game
 import ../hand
+import ../measuring
 import ../rules/land
 import ../rules/report
 
 pub view Inspector() {
-  <section class="sheet inspector" aria-label="The outlined plot">
-    if hand.plot is some(plot) {
+  <section class="sheet inspector" aria-label="Report">
+    if measuring.stretched is some(cord) {
+      <header>
+        <h2 id="piece">{report.in_steps(cord.length())}</h2>
+        <span id="place" class="muted">"By the cord"</span>
+      </header>
+      <p id="report">{cord.description()}</p>
+    } else if hand.plot is some(plot) {
       <header>
         <h2 id="piece">{report.title(game.survey, plot)}</h2>
         <span id="place" class="muted">"Ring {land.ring(plot)}"</span>

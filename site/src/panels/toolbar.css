@@ -30,6 +30,7 @@
 .tool-lane { --swatch: #e6cb86 }
 .tool-hamlet { --swatch: #d3a14a }
 .tool-granary { --swatch: #c8452f; --on-swatch: white }
+.tool-measure { --swatch: #2c4a8a; --on-swatch: white }
 .tool-hedge { --swatch: #4d8046; --on-swatch: white }
 
 .name { flex: 1; text-align: start }

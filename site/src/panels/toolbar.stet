@@ -45,5 +45,6 @@ view ToolIcon(tool: Tool) {
     :granary => <Icon name={icons.warehouse}/>
     :hedge => <Icon name={icons.shrub}/>
     :clear => <Icon name={icons.shovel}/>
+    :measure => <Icon name={icons.ruler}/>
   }
 }

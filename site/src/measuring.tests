@@ -1,0 +1,33 @@
+import test_tabs { TestColor, css, wait }
+import ./player { Player }
+import ./rules/layout { Layout }
+
+with test_tabs
+
+test "the cord follows the mouse until its second peg is in" {
+  player = Player()
+  player.tab.click("Measure")
+  player.click(1)
+  player.hover(52)
+  expect player.text("#piece") == "3 steps"
+  player.click(2)
+  player.hover(52)
+  expect player.text("#piece, #report")
+    == "2 steps | It cuts through the shrine. Going round instead takes 3 steps."
+
+  // The cord's middle label is on the shrine.
+  wait(200ms)
+  (x, y) = player.pixel(player.seen(0))
+  expect player.tab.color_at(css("#life"), x - 7.0, y) == TestColor { r: 44, g: 74, b: 138, a: 255 }
+  expect player.layout() == Layout.starter()
+}
+
+test "a third click starts a new cord, and Escape puts it away" {
+  player = Player()
+  player.tab.click("Measure")
+  for plot in [1, 2, 20] { player.click(plot) }
+  player.hover(29)
+  expect player.text("#piece") == "2 steps"
+  player.tab.press("escape")
+  expect player.text("#piece") == "Lane" and player.tab.attribute("Look", "aria-pressed") == "true"
+}

@@ -1,0 +1,22 @@
+test "the way round one corner is a step longer than the way through the shrine" {
+  cord = Cord(1, 2)
+  expect cord == Cord { way: [1, 0, 2], way_round: [1, 6, 10, 2] }
+  expect cord.description() == "It cuts through the shrine. Going round instead takes 3 steps."
+}
+
+test "a cord that runs straight out doesn't sag" {
+  expect Cord(1, 257).length() == 5 and Cord(1, 257).sag() == 0 and Cord(7, 7).length() == 0
+}
+
+test "the way between the starting granaries goes most of the way back" {
+  cord = Cord(126, 176)
+  expect cord.length() == 6 and cord.innermost_ring() == 3 and cord.sag() == 2
+}
+
+test "a cord is as long from either end, and no longer than the way by the shrine" (
+  a: Plot,
+  b: Plot,
+) {
+  expect Cord(a, b).length() == Cord(b, a).length()
+  expect Cord(a, b).length() <= land.ring(a) + land.ring(b)
+}
