@@ -8,6 +8,7 @@ import ./panels/corners { Corners }
 import ./panels/drift { Drift }
 import ./panels/inspector { Inspector }
 import ./panels/rings { Rings }
+import ./panels/scroll { Scroll }
 import ./panels/toolbar { Toolbar }
 
 view Page() {
@@ -22,6 +23,7 @@ view Page() {
     <Toolbar/>
     <div class="stage"><Board/><Corners/></div>
     <aside>
+      <Scroll/>
       <Inspector/>
       <Drift/>
       <Rings/>

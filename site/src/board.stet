@@ -52,7 +52,10 @@ fn paint_life(easel: Easel) {
     marks.route(easel, game.survey, plot)
   }
 
-  for lanes in game.twin_lanes { life.paint_thread(easel, lanes, bustle.traffic, bustle.beats) }
+  for lanes in game.twin_lanes {
+    life.paint_thread(easel, lanes, bustle.traffic, bustle.beats)
+  }
+
   life.paint_carriers(easel, bustle.traffic, bustle.beats)
   marks.troubles(easel, game.survey)
   if measuring.stretched is some(cord) { marks.cord(easel, cord) }

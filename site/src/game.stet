@@ -1,22 +1,19 @@
 // The game in progress, which is kept in the browser.
-import json { Json }
 import storage
 import extra/undo
-import ./rules/estate { Estate, Refusal }
+import ./rules/decrees { Decree }
+import ./rules/estate { Refusal }
 import ./rules/land { Plot }
 import ./rules/layout { Layout, Piece }
+import ./rules/reign { Reign }
 import ./rules/survey { Survey }
 import ./rules/twins
 
-data Saved { estate: Estate }
-Saved is Json
-
-fn new_game() -> Saved { Saved { estate: Estate(Layout.starter()) } }
-
-live slot = storage.slot("paddies", new_game(), on.outside_change: forget_stale_history())
+live slot = storage.slot("paddies", Reign(), on.outside_change: forget_stale_history())
 
 pub live layout = @slot.value.estate.layout
 pub live rice = @slot.value.estate.rice()
+pub live decree = @slot.value.decree()
 pub live survey = Survey(@layout)
 pub live twin_lanes = twins.find(@survey)
 
@@ -48,6 +45,8 @@ pub fn clear(plot: Plot) {
 }
 
 pub fn earn(sacks: Size) { @slot.change(it => it.estate.earn(sacks)) }
+
+pub fn take_reward(met: Decree) { @slot.change(it => it.take_reward(met)) }
 
 fn remember(take before: Layout) {
   if before == @layout { return }

@@ -10,7 +10,7 @@ pub table Tool | label: Str | shortcut: Str | piece: Piece? {
   granary      | "Granary"  | "6"           | :granary
   hedge        | "Hedge"    | "7"           | :hedge
   clear        | "Clear"    | "8"           | none
-  measure | "Measure" | "9" | none
+  measure      | "Measure"  | "9"           | none
 }
 
 // Whether dragging uses the tool on each plot along the way. Otherwise it moves the view.

@@ -4,9 +4,8 @@ import ../hand
 import ../rules/land
 import ../rules/layout { Layout }
 
-const sizes: List<Int> = List.filled_by(land.radius + 1, ring => {
-  land.plots.count(plot => land.ring(plot) == ring)
-})
+const sizes: List<Int> =
+  List.filled_by(land.radius + 1, ring => { land.plots.count(plot => land.ring(plot) == ring) })
 
 // On flat land, the ring that's n steps out has 4n squares.
 const flat_total = 1 + 2 * land.radius * (land.radius + 1)

@@ -17,7 +17,7 @@ pub table Piece | label: Str | cost: Size {
 pub Piece is Json
 
 // The shrine stands in the first of these.
-const springs: List<Plot> = [0, 40, 58, 71, 84, 124, 160, 186, 211, 240]
+const springs: List<Plot> = [0, 40, 58, 71, 103, 124, 148, 160, 211, 240]
 
 pub fn is_spring(plot: Plot) -> Bool { springs.has(plot) }
 
