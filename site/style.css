@@ -6,6 +6,7 @@
   --font-heading: "Iowan Old Style", "Palatino Linotype", Palatino, Georgia, serif;
   --paper: light-dark(#f4ecd8, #1d2320);
   --sheet: light-dark(#fffaec, #2a322d);
+  --rule: light-dark(#e0d3b2, #3b453f);
   --gold: #c9a24a;
   --vermilion: #c8452f;
 }
@@ -21,6 +22,7 @@ body { background: var(--paper) }
 }
 
 .game > header { grid-area: header }
+h1, h2 { font-family: var(--font-heading) }
 h1 { font-size: 1.6rem; line-height: 1.05 }
 
 .store { display: flex; gap: 1.5rem; margin: 0.8rem 0 0 }
@@ -57,7 +59,8 @@ h1 { font-size: 1.6rem; line-height: 1.05 }
 .corner.bottom { bottom: 0 }
 .corner.left { left: 0 }
 .corner.right { right: 0 }
-.corner button { border-radius: 50% }
+.corner button { width: 2.25rem; height: 2.25rem; border-radius: 50% }
+.corner button:not(.primary) { border: 1px solid var(--rule); background: var(--sheet) }
 
 .game > aside { grid-area: side; display: flex; flex-direction: column; gap: 0.75rem; overflow-y: auto }
 
@@ -65,14 +68,14 @@ h1 { font-size: 1.6rem; line-height: 1.05 }
   display: grid;
   gap: 0.4rem;
   padding: 0.75rem 0.9rem;
-  border: 1px solid light-dark(#e0d3b2, #3b453f);
+  border: 1px solid var(--rule);
   border-radius: 0.6rem;
   background: var(--sheet);
   font-size: 0.85rem;
   line-height: 1.4;
 }
 
-.sheet h2 { font-size: 1.1rem; line-height: 1.2 }
+.sheet h2 { font-size: 1.2rem; line-height: 1.2 }
 .sheet > header { display: flex; align-items: baseline; justify-content: space-between; gap: 0.5rem }
 
 /* The words change as the mouse moves, and what's below them shouldn't jump. */

@@ -6,6 +6,7 @@ import ./commands
 import ./game
 import ./panels/corners { Corners }
 import ./panels/drift { Drift }
+import ./panels/guide { Guide }
 import ./panels/inspector { Inspector }
 import ./panels/rings { Rings }
 import ./panels/scroll { Scroll }
@@ -28,6 +29,7 @@ view Page() {
       <Drift/>
       <Rings/>
     </aside>
+    <Guide/>
     <toasts.ToastList/>
     <tooltips.Tooltips/>
   </main>

@@ -59,6 +59,7 @@ fn paint_life(easel: Easel) {
   life.paint_carriers(easel, bustle.traffic, bustle.beats)
   marks.troubles(easel, game.survey)
   if measuring.stretched is some(cord) { marks.cord(easel, cord) }
+  marks.signpost(easel)
   life.paint_deliveries(easel, bustle.deliveries, bustle.beats)
 }
 

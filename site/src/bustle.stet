@@ -18,6 +18,11 @@ pub live sacks_a_minute = carriers.sacks_a_minute(game.survey)
 
 pub fn toggle_pause() { @is_paused = not @is_paused }
 
+pub fn send_everyone_home() {
+  @traffic = Traffic()
+  @deliveries = []
+}
+
 task keep_time {
   run while not @is_paused
 

@@ -3,14 +3,15 @@ import widgets/shortcuts { Command }
 import ./bustle
 import ./game
 import ./hand
+import ./panels/guide
 import ./plane/disk { Point }
 import ./rules/land
 import ./tools { Tool }
 import ./viewpoint
 
-pub type Action = step(x: Int, y: Int) | go_home | choose(Tool) | undo | redo | pause
+pub type Action = step(x: Int, y: Int) | go_home | choose(Tool) | undo | redo | pause | help
 
-pub const commands: List<Command<Action>> = [
+const general: List<Command<Action>> = [
   Command { id: :step(0, 1), label: "Step up", keys: "up" },
   Command { id: :step(0, -1), label: "Step down", keys: "down" },
   Command { id: :step(-1, 0), label: "Step left", keys: "left" },
@@ -20,16 +21,19 @@ pub const commands: List<Command<Action>> = [
   Command { id: :redo, label: "Redo", keys: "mod+shift+z" },
   Command { id: :choose(:look), label: "Put the tool down", keys: "escape" },
   Command { id: :pause, label: "Pause or resume", keys: "p" },
+  Command { id: :help, label: "How to play", keys: "?" },
 ]
 
 const tool_commands: List<Command<Action>> = Tool.all.map(tool => {
   Command { id: Action.choose(tool), label: tool.label, keys: tool.shortcut }
 })
 
+pub const all = general + tool_commands
+
 var listener = shortcuts.Listener()
 
 pub fn hear(event: KeyEvent) {
-  if @listener.press(event, commands + tool_commands) is some(chosen) { run(chosen) }
+  if @listener.press(event, all) is some(chosen) { run(chosen) }
 }
 
 pub fn run(chosen: Action) {
@@ -44,5 +48,6 @@ pub fn run(chosen: Action) {
     :undo => game.undo_stroke()
     :redo => game.redo_stroke()
     :pause => bustle.toggle_pause()
+    :help => guide.open()
   }
 }

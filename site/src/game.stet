@@ -13,6 +13,7 @@ live slot = storage.slot("paddies", Reign(), on.outside_change: forget_stale_his
 
 pub live layout = @slot.value.estate.layout
 pub live rice = @slot.value.estate.rice()
+pub live fulfilled = @slot.value.fulfilled
 pub live decree = @slot.value.decree()
 pub live survey = Survey(@layout)
 pub live twin_lanes = twins.find(@survey)
@@ -47,6 +48,11 @@ pub fn clear(plot: Plot) {
 pub fn earn(sacks: Size) { @slot.change(it => it.estate.earn(sacks)) }
 
 pub fn take_reward(met: Decree) { @slot.change(it => it.take_reward(met)) }
+
+pub fn start_over() {
+  @slot.set(Reign())
+  @history.clear()
+}
 
 fn remember(take before: Layout) {
   if before == @layout { return }

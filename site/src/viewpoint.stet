@@ -10,6 +10,8 @@ pub var camera = sight.opening_camera()
 pub live middle = sight.middle_tile(@camera)
 pub live wilds = sight.wilds_round(@middle)
 
+pub fn reset() { @camera = sight.opening_camera() }
+
 pub fn drag(from: Point, to: Point) { @camera.drag(from, to) }
 
 // Centers on the tile that's seen at a point of the disk.

@@ -82,3 +82,12 @@ pub fn cord(easel: Easel, stretched: Cord) {
     }
   }
 }
+
+// It's easy to get lost here, so the rim shows the way to the shrine once that's too small to see.
+pub fn signpost(easel: Easel) {
+  seen = easel.seen(land.shrine)
+  if seen.depth() < 4.0 { return }
+  post = seen.limited_to(1.0 - 42.0 / easel.lens.radius)
+  line(easel, [post, seen.limited_to(0.99)], vermilion)
+  tag(easel, "Shrine", easel.lens.to_pixel(post), vermilion)
+}

@@ -5,6 +5,9 @@ import ../commands { Action }
 import ../game
 
 pub view Corners() {
+  <div class="corner top right">
+    <Round label="How to play" does={:help}><Icon name={icons.circle_question_mark}/></Round>
+  </div>
   <div class="corner bottom left">
     <Round label="Undo" does={:undo} disabled={not game.can_undo}>
       <Icon name={icons.undo_2}/>

@@ -1,0 +1,42 @@
+import json
+import test_tabs { TestColor, css, role, wait }
+import ../plane/disk { Point }
+import ../player { Player }
+import ../rules/layout { Layout }
+import ../rules/reign { Reign }
+
+with test_tabs
+
+test "the guide lists what has been found out, and keys do nothing behind it" {
+  player = Player()
+  player.tab.store(:local, "paddies", json.encode(Reign { ..Reign(), fulfilled: 2 }))
+  player.tab.press("?")
+  player.tab.click(css("summary", text: "What you've found out"))
+  expect player.tab.count(css(".lessons li")) == 2
+  player.tab.press("2")
+  player.tab.press("escape")
+  expect player.tab.count(role(:dialog)) == 0
+  expect player.tab.attribute("Look", "aria-pressed") == "true"
+}
+
+test "starting over asks first, and can't be undone into the old game" {
+  player = Player()
+  player.tab.click("Hedge")
+  player.click(4)
+  player.tab.click("How to play")
+  player.tab.click("Start over")
+  player.tab.click("Cancel")
+  expect player.pieces([4]) == [:hedge]
+  player.tab.click("Start over")
+  player.tab.click("Erase and start over")
+  expect player.layout() == Layout.starter() and player.text("#rice") == "30"
+  expect player.tab.is_disabled("Undo") and player.tab.count(role(:dialog)) == 0
+}
+
+test "far from home, a sign on the rim points to the shrine" {
+  player = Player()
+  for _ in 0..4 { player.tab.scroll_by(css("#land"), 0.0, -170.0) }
+  wait(200ms)
+  (x, y) = player.pixel(Point { y: -0.96 })
+  expect player.tab.color_at(css("#life"), x, y) == TestColor { r: 200, g: 69, b: 47, a: 255 }
+}
