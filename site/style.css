@@ -80,3 +80,26 @@ h1 { font-size: 1.6rem; line-height: 1.05 }
 
 /* The words change as the mouse moves, and what's below them shouldn't jump. */
 .inspector { min-height: 7.2rem; align-content: start }
+
+/* A tablet, or a small window, has the tools under the disk. */
+@media (width < 66rem) {
+  .game { grid-template: "header side" auto "stage side" 1fr "tools side" auto / minmax(0, 1fr) 16rem }
+  .game > header { display: flex; align-items: center; justify-content: space-between; gap: 1rem }
+  h1 { max-width: 10em; font-size: 1.25rem }
+  .store { margin: 0; gap: 1rem; text-align: end; white-space: nowrap }
+  .store dd { font-size: 1.4rem }
+  .store dt { font-size: 0.7rem }
+}
+
+/* A phone, or anything that's held upright, has one column. */
+@media (width < 44rem), (width < 66rem) and (orientation: portrait) {
+  .game { grid-template: "header" "stage" "tools" "side" / minmax(0, 1fr); gap: 0.6rem; height: auto; padding: 0.6rem }
+  .stage { height: min(100vw, 70dvh) }
+  .game > aside { display: grid; grid-template-columns: repeat(auto-fit, minmax(17rem, 1fr)) }
+}
+
+/* A phone on its side has no height to spare, so the disk gets a column to itself. */
+@media (height < 32rem) and (orientation: landscape) {
+  .game { grid-template: "stage header" auto "stage tools" auto "stage side" 1fr / 100dvh minmax(0, 1fr); height: auto; padding: 0.5rem }
+  .stage { position: sticky; top: 0.5rem; height: calc(100dvh - 1rem) }
+}

@@ -71,3 +71,16 @@ test "the rings count what's built in each" {
   player.click(21)
   expect player.text(".current .count") == "3 of 28"
 }
+
+test "the page fits each size of screen, with the disk and the tools in sight" {
+  player = Player()
+  for (width, height) in [(360, 740), (820, 1180), (844, 390), (1024, 700)] {
+    player.tab.resize(width, height)
+    expect not player.tab.overflows_horizontally(css("html"))
+    (disk, tools) =
+      (player.tab.bounding_box(css("#land")), player.tab.bounding_box(css(".tool-list")))
+    expect disk.width >= 300.0 and not disk.overlaps(tools)
+    expect max(disk.y + disk.height, tools.y + tools.height) <= F64(height)
+    expect player.color(20) == lane_color
+  }
+}

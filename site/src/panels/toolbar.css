@@ -20,6 +20,7 @@
   place-items: center;
   width: 2rem;
   height: 2rem;
+  font-size: 1rem;
   border-radius: 0.45rem;
   background: var(--swatch, #dcd3bb);
   color: var(--on-swatch, #33291f);
@@ -35,7 +36,17 @@
 
 .name { flex: 1; text-align: start }
 .cost { font-variant-numeric: tabular-nums; font-size: 0.85rem }
-.cost::before { content: ""; display: inline-block; width: 0.6em; height: 0.6em; margin-right: 0.3em; border: 1px solid #8a5f23; border-radius: 50%; background: #ffd84d }
+.cost::before { content: ""; display: inline-block; width: 8px; height: 8px; margin-right: 0.3em; border: 1px solid #8a5f23; border-radius: 50%; background: #ffd84d }
 .cost.too-dear { color: var(--primary-text); text-decoration: line-through }
 kbd { opacity: 0.65 }
 .hint { font-size: 0.85rem; line-height: 1.4; padding: 0 0.4rem }
+
+@media (width < 66rem), (height < 32rem) {
+  .tools { gap: 0.2rem; overflow: visible }
+  .tool-list { grid-template-columns: repeat(9, minmax(0, 1fr)); gap: 0; padding: 0 }
+  .tool { flex-direction: column; gap: 0.1rem; padding: 0.2rem 0; font-size: 0.62rem }
+  .name { flex: none }
+  .cost { font-size: 0.7rem }
+  .hint { min-height: 2.8em; font-size: 0.8rem; padding: 0 }
+  kbd { display: none }
+}

@@ -9,12 +9,12 @@ pub view Toolbar() {
     <div class="tool-list">
       for tool in Tool.all { <ToolButton tool={tool}/> }
     </div>
-    <p class="hint">{hand.tool.hint()}</p>
-    if hand.tool.paints() {
-      <p class="hint muted">
-        "Drag to do many plots. To move, scroll, use two fingers or click near the rim."
-      </p>
-    }
+    <p class="hint">
+      {hand.tool.hint()}
+      if hand.tool.paints() {
+        <span class="muted">" Drag to do many. To move, scroll, use two fingers or click near the rim."</span>
+      }
+    </p>
   </section>
 }
 
