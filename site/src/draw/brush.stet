@@ -26,17 +26,22 @@ pub type Shape { fine: List<Point>, rough: List<Point> }
 const rough_width = 6.0
 
 pub fn polygon(corners: [(F64, F64)]) -> Shape {
-  var fine = List<Point>()
+  Shape { fine: polygon_points(corners, 3.0), rough: polygon_points(corners, 1.0) }
+}
+
+// The sides are curved in the disk, so each gets `density` points for a unit of its length.
+fn polygon_points(corners: [(F64, F64)], density: F64) -> List<Point> {
+  var points = List<Point>()
   for at, (x, y) in corners {
     (next_x, next_y) = corners[(at + 1) % corners.size]
-    parts = ((next_x - x).hypot(next_y - y) * 3.0).ceil().to_int_clamped(1, 6)
+    parts = ((next_x - x).hypot(next_y - y) * density).round().to_int_clamped(low: 1)
     for part in 0..parts {
       along = F64(part) / F64(parts)
-      fine.push(on_tile(x + (next_x - x) * along, y + (next_y - y) * along))
+      points.push(on_tile(x + (next_x - x) * along, y + (next_y - y) * along))
     }
   }
 
-  Shape { fine, rough: corners.map(((x, y)) => on_tile(x, y)) }
+  points
 }
 
 pub fn square(half: F64) -> Shape {

@@ -28,7 +28,7 @@ const lane = channel(0.22)
 const canal_bank = channel(0.42)
 const canal = channel(0.32)
 const canal_middle = channel(0.14)
-const sluice = arm(0.09)
+const sluice = arm(0.06)
 const bund = Channel { hub: blob(0.95, 7.0), spoke: arm(0.95) }
 const pool = Channel { hub: blob(0.87, 7.0), spoke: arm(0.87) }
 const yard = Channel { hub: blob(0.8, 3.5), spoke: arm(0.8) }

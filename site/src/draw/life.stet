@@ -104,7 +104,10 @@ pub fn paint_thread(easel: Easel, lanes: Twins, traffic: Traffic, beats: F64) {
   marks.line(easel, [from, to], marks.vermilion, dashes: [5.0, 6.0])
   middle = disk.between(from, to, 0.5)
   if easel.lens.tile_width(middle) < 30.0 { return }
-  words = "{gap.with_noun("step", "steps")} apart"
+
+  // The words would hide the carriers if they were close together on the screen.
+  has_room = (from - to).length() * easel.lens.radius > 150.0
+  words = if has_room { "{gap.with_noun("step", "steps")} apart" } else { "{gap}" }
   marks.tag(easel, words, easel.lens.to_pixel(middle), marks.vermilion)
 }
 
