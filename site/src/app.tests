@@ -84,3 +84,10 @@ test "the page fits each size of screen, with the disk and the tools in sight" {
     expect player.color(20) == lane_color
   }
 }
+
+test "random play never breaks the page" {
+  set_time_limit(3m)
+  player = Player()
+  player.tab.run_random_steps(40)
+  expect player.tab.is_visible(css("#land"))
+}

@@ -71,8 +71,8 @@ pub view Board() {
     aria-label="The land"
     tabindex="0"
     class.aiming={hand.tool != :look}
-    on.keydown.enter={hand.use_in_middle()}
-    on.keydown.space.prevent={hand.use_in_middle()}
+    on.keydown.enter={hand.use_on_outlined()}
+    on.keydown.space.prevent={hand.use_on_outlined()}
     on.pointerdown={hand.press(event)}
     on.pointermove={hand.move(event)}
     on.pointerup={hand.lift(event)}

@@ -1,6 +1,7 @@
 // The game in progress, which is kept in the browser.
 import storage
 import extra/undo
+import widgets/toasts
 import ./rules/decrees { Decree }
 import ./rules/estate { Refusal }
 import ./rules/land { Plot }
@@ -28,6 +29,16 @@ var is_mid_stroke = false
 
 pub live can_undo = @history.can_undo()
 pub live can_redo = @history.can_redo()
+
+task warn_if_unreadable {
+  if @slot.is_unreadable {
+    toasts.show(
+      "Your saved game couldn't be read, so this is a new one.",
+      kind: :error,
+      duration: 0s,
+    )
+  }
+}
 
 // The changes from now until the next call are undone together.
 pub fn begin_stroke() { @is_mid_stroke = false }

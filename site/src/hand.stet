@@ -122,9 +122,10 @@ fn plots_between(from: Plot?, to: Plot?) -> List<Plot> {
   }
 }
 
-// Uses the tool on the tile that's in the middle, or that the view is gliding to.
-pub fn use_in_middle() {
-  match land.plot_at(viewpoint.destination().stance.tile) {
+// Uses the tool on the outlined tile, or on the one that will be once a glide has ended.
+pub fn use_on_outlined() {
+  if @tool == :look { return }
+  match land.plot_at((@hovered_tile else viewpoint.destination()).stance.tile) {
     some(target) => use_once(target)
     none => toasts.show("Your land ends six steps from the shrine.", kind: :warning)
   }

@@ -138,3 +138,26 @@ test "play goes on when the browser's storage is full" {
   player.click(4)
   expect player.text("#rice") == "26" and player.color(4) == "#62b6d3"
 }
+
+test "Enter uses the tool on the outlined plot, when that's the one under the mouse" {
+  player = Player()
+  player.tab.click("Clear")
+  player.hover(20)
+  player.tab.press_in(css("#land"), "enter")
+  expect player.pieces([20, 6, 10]) == [:meadow, :hamlet, :hamlet]
+}
+
+test "nothing can be built in the wilds" {
+  player = Player()
+  for key in ["4", "h", "up", "up", "up", "up", "up", "up", "up", "enter"] { player.tab.press(key) }
+  expect player.tab.is_visible("Your land ends six steps from the shrine.")
+  expect player.layout() == Layout.starter()
+}
+
+test "a damaged save starts a new game, and says so" {
+  player = Player()
+  player.tab.store(:local, "paddies", `{"estate":{"layout":{"pieces":[]},"earned":5}}`)
+  player.tab.reload()
+  expect player.tab.is_visible("Your saved game couldn't be read, so this is a new one.")
+  expect player.text("#rice") == "30"
+}

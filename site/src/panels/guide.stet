@@ -45,7 +45,7 @@ pub view Guide() {
       <details>
         <summary>"Keys"</summary>
         <p>
-          "The arrows step from plot to plot, and Enter uses the tool on the one in the middle."
+          "The arrows step from plot to plot, and Enter uses the tool on the one that's outlined."
         </p>
         <shortcuts.Sheet commands={commands.all}/>
       </details>

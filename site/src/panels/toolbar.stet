@@ -12,7 +12,9 @@ pub view Toolbar() {
     <p class="hint">
       {hand.tool.hint()}
       if hand.tool.paints() {
-        <span class="muted">" Drag to do many. To move, scroll, use two fingers or click near the rim."</span>
+        <span class="muted">
+          " Drag to do many. To move, scroll, use two fingers or click near the rim."
+        </span>
       }
     </p>
   </section>
