@@ -76,6 +76,8 @@ pub fn Brush.new(pen: CanvasRenderingContext2D, lens: Lens, frame: Isometry) -> 
   Brush { pen, lens, frame, width: lens.tile_width(frame.center()) }
 }
 
+pub fn Brush.is_rough(self) -> Bool { @width < rough_width }
+
 // The same brush, for which `side` is ahead.
 pub fn Brush.facing(self, side: Side) -> Brush {
   Brush { ..self, frame: @frame.after(placing.turn_to(side)) }
@@ -107,7 +109,7 @@ pub fn Brush.stroke(self, shape: Shape, color: Str, pixels: F64) {
 }
 
 fn Brush.trace(self, shape: Shape) {
-  for at, point in if @width < rough_width { shape.rough[..] } else { shape.fine[..] } {
+  for at, point in if @is_rough() { shape.rough[..] } else { shape.fine[..] } {
     pixel = @lens.to_pixel(@frame.apply(point))
     if at == 0 { @pen.move_to(pixel.x, pixel.y) } else { @pen.line_to(pixel.x, pixel.y) }
   }

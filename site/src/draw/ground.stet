@@ -1,7 +1,7 @@
 // Paints what lies flat: grass, water, lanes and the border.
 import ../plane/tiling { Side }
 import ../rules/land { Plot }
-import ../rules/layout { is_spring }
+import ../rules/layout { Piece, is_spring }
 import ../rules/survey { Survey }
 import ./brush { Brush, Shape, arm, blob, polygon, whole_tile }
 
@@ -13,6 +13,7 @@ const grass: List<Text> = [
 const forest: List<Text> = ["#3f6b58", "#44725c", "#3b6654"]
 
 const lawn = "#e6dc8a"
+const leaves = "#4d8046"
 const water = "#4fa8c9"
 const paddy_water = "#8fcfc4"
 const dry_mud = "#c2a274"
@@ -65,6 +66,7 @@ pub fn paint_edges(brush: Brush) {
 
 pub fn paint_piece(brush: Brush, plot: Plot, survey: Survey) {
   if is_spring(plot) { return paint_spring(brush, plot, survey) }
+  if brush.is_rough() { return paint_speck(brush, survey.layout.at(plot)) }
   match survey.layout.at(plot) {
     :meadow => {}
     :paddy => paint_paddy(brush, plot, survey)
@@ -80,8 +82,19 @@ pub fn paint_piece(brush: Brush, plot: Plot, survey: Survey) {
       paint(brush, yard, sides_where(plot, next => survey.layout.at(next) == :hamlet), earth)
     }
     :hedge => {
-      paint(brush, thicket, sides_where(plot, next => survey.layout.at(next) == :hedge), "#4d8046")
+      paint(brush, thicket, sides_where(plot, next => survey.layout.at(next) == :hedge), leaves)
     }
+  }
+}
+
+// Most plots are only a few pixels wide, where a dab of one color looks the same and is far quicker.
+fn paint_speck(brush: Brush, piece: Piece) {
+  match piece {
+    :meadow => {}
+    :paddy => brush.fill(pool.hub, paddy_water)
+    :canal | :bridge => brush.fill(yard.hub, water)
+    :lane | :hamlet | :granary => brush.fill(yard.hub, earth)
+    :hedge => brush.fill(thicket.hub, leaves)
   }
 }
 

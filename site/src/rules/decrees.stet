@@ -24,7 +24,7 @@ pub table Decree.order(self) -> Str {
   :corner   => "My surveyors say that five fields can share one corner. Lay a paddy on each, and show me."
   :shortcut => "Measure between two outlying plots, so that the cord dips two rings nearer the shrine than either end."
   :ducks    => "Close every side of a flooded paddy with hedges or water, and I'll send you ducks."
-  :lanes    => "Your two lanes set out side by side. Move each granary one step farther, straight ahead, and join it up."
+  :lanes    => "Let twin lanes drift eight steps apart. For your first two, lay a lane where each granary was, and put it one step straight ahead."
   :outpost  => "Settle a hamlet in ring 5 or 6, with a paddy to work and a way to a granary. There are springs out there."
   :park     => "Enclose five plots together, within one wall of hedges or water."
   :plenty   => "Bring in 600 sacks a minute. Short walks and full loads will do it."
