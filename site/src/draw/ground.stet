@@ -87,7 +87,8 @@ pub fn paint_piece(brush: Brush, plot: Plot, survey: Survey) {
   }
 }
 
-// Most plots are only a few pixels wide, where a dab of one color looks the same and is far quicker.
+// Most plots are only a few pixels wide, where a dab of one color looks the same and is far
+// quicker.
 fn paint_speck(brush: Brush, piece: Piece) {
   match piece {
     :meadow => {}

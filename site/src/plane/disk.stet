@@ -13,12 +13,9 @@ pub fn Point.times(self, other: Point) -> Point {
   Point { x: @x * other.x - @y * other.y, y: @x * other.y + @y * other.x }
 }
 
-pub fn Point.over(self, other: Point) -> Point { self * other.mirrored() / other.squared_length() }
-
 pub fn Point.mirrored(self) -> Point { Point { x: @x, y: -@y } }
 pub fn Point.squared_length(self) -> F64 { @x * @x + @y * @y }
 pub fn Point.length(self) -> F64 { @squared_length().sqrt() }
-pub fn Point.angle(self) -> F64 { @y.atan2(@x) }
 
 pub fn Point.limited_to(self, length: F64) -> Point {
   if @length() <= length { self } else { self * (length / @length()) }

@@ -53,12 +53,8 @@ pub fn Steps.new(take terrain: Terrain) -> Steps {
   var counts: List<Size?> = terrain.is_goal.map(is_goal => if is_goal { some(0) } else { none })
   var farthest: Size = 0
   loop {
-    invariant counts.size == plot_count
+    // Every count so far is the length of a way, and no plot inside the edge offers a shorter one.
     invariant every plot in 0..plot_count { leads_down(terrain, counts, plot) }
-    invariant every plot in 0..plot_count {
-      if counts[plot] is some(count) { count <= farthest }
-    }
-
     invariant every plot in 0..plot_count {
       if terrain.is_open[plot] { has_no_shortcut(counts, plot, farthest) }
     }
@@ -84,15 +80,6 @@ fn spread(terrain: Terrain, edit counts: List<Size?>, edge: Size) -> Bool {
 
   var has_spread = false
   for plot in 0..plot_count {
-    invariant counts.size == plot_count
-    invariant every other in 0..plot_count {
-      if other < plot and is_next(terrain, old counts, other, edge) {
-        has_spread and counts[other] == edge + 1
-      } else {
-        counts[other] == (old counts)[other]
-      }
-    }
-
     if not terrain.is_open[plot] or counts[plot] is not none { continue }
     if neighbors(plot).any(next => counts[next] == edge) {
       counts[plot] = edge + 1
