@@ -1,6 +1,7 @@
 import test_tabs { css, wait }
 import ./plane/disk { Point }
 import ./player { Player }
+import ./rules/land { Plot }
 
 with test_tabs
 
@@ -90,4 +91,30 @@ test "random play never breaks the page" {
   player = Player()
   player.tab.run_random_steps(40)
   expect player.tab.is_visible(css("#land"))
+}
+
+test "a paddy is drawn dry until water reaches it, and has ducks once it's enclosed" {
+  player = Player()
+  player.tab.click("Paddy")
+  player.click(21)
+  expect player.color(21, x: 0.16, y: 0.16) == "#c2a274"
+  expect player.color(1, x: -0.78, y: 0.16) == "#8fcfc4"
+  player.click(4)
+  expect not has_ducks(player, 4)
+  player.tab.click("Hedge")
+  for plot in [14, 15, 16] { player.click(plot) }
+  expect has_ducks(player, 4)
+}
+
+// The ducks swim in a circle, so this looks along it for their white feathers.
+fn has_ducks(player: Player, plot: Plot) -> Bool {
+  player.hover(6)
+  wait(200ms)
+  for angle in 0..21 {
+    way = Point.polar(0.5, 0.3 * F64(angle))
+    (x, y) = player.pixel(player.seen(plot, x: way.x, y: way.y))
+    if player.tab.color_at(css("#life"), x, y - 2.0).r == 255 { return true }
+  }
+
+  false
 }

@@ -99,7 +99,7 @@ pub fn paint_deliveries(easel: Easel, deliveries: [Delivery], beats: F64) {
 pub fn paint_thread(easel: Easel, lanes: Twins, traffic: Traffic, beats: F64) {
   left = traffic.carriers.get(lanes.rungs[0].left) else return
   right = traffic.carriers.get(lanes.rungs[0].right) else return
-  gap = lanes.gap_between(nearest_plot(left, beats), nearest_plot(right, beats)) else return
+  gap = lanes.gap_between(left, right, beats.floor_mod(1.0)) else return
   (from, to) = (seen_at(easel, left, beats), seen_at(easel, right, beats))
   marks.line(easel, [from, to], marks.vermilion, dashes: [5.0, 6.0])
   middle = disk.between(from, to, 0.5)
@@ -109,8 +109,4 @@ pub fn paint_thread(easel: Easel, lanes: Twins, traffic: Traffic, beats: F64) {
   has_room = (from - to).length() * easel.lens.radius > 150.0
   words = if has_room { "{gap.with_noun("step", "steps")} apart" } else { "{gap}" }
   marks.tag(easel, words, easel.lens.to_pixel(middle), marks.vermilion)
-}
-
-fn nearest_plot(carrier: Carrier, beats: F64) -> Plot {
-  if beats.floor_mod(1.0) < 0.5 { carrier.was_at } else { carrier.here }
 }

@@ -48,6 +48,13 @@ test "with no granary left, carriers go home and deliver nothing" {
   expect traffic.carriers.all((home, carrier) => carrier == Carrier(home))
 }
 
+test "a carrier who's home early waits for the rest of the village" {
+  var layout = Layout.starter(), traffic = Traffic()
+  layout.put(21, :granary)
+  expect run(edit traffic, layout, 5).size == 2
+  expect traffic.carriers[6].here == 6 and traffic.carriers[10].here == 10
+}
+
 test "a cleared hamlet loses its carrier" {
   var layout = Layout.starter(), traffic = Traffic()
   _ = run(edit traffic, layout, 2)

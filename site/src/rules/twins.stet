@@ -1,5 +1,6 @@
 // Twin lanes begin at two hamlets that stand side by side, and run straight in the same direction.
 // On flat land they would stay one step apart.
+import ./carriers { Carrier }
 import ./land { Plot, side_toward }
 import ./steps
 import ./survey { Survey }
@@ -12,8 +13,11 @@ pub data Twins { rungs: List<Rung> } where rungs.size > 1
 
 pub fn Twins.widest_gap(self) -> Size { @rungs[@rungs.size - 1].gap }
 
-pub fn Twins.gap_between(self, left: Plot, right: Plot) -> Size? {
-  @rungs.first_where(rung => rung.left == left and rung.right == right)?.gap
+// The steps between two carriers who are a fraction of the way through a step. It's none unless
+// they're abreast on these lanes.
+pub fn Twins.gap_between(self, left: Carrier, right: Carrier, fraction: F64) -> Size? {
+  nearest = if fraction < 0.5 { (left.was_at, right.was_at) } else { (left.here, right.here) }
+  @rungs.first_where(rung => (rung.left, rung.right) == nearest)?.gap
 }
 
 // Every pair that carriers walk, with the one that drifts farthest apart first.

@@ -1,3 +1,4 @@
+import ./carriers { Traffic }
 import ./layout { Layout }
 
 fn gaps(layout: Layout) -> List<List<Size>> {
@@ -6,7 +7,27 @@ fn gaps(layout: Layout) -> List<List<Size>> {
 
 test "the starting lanes drift two steps apart for each step along" {
   expect gaps(Layout.starter()) == [[1, 2, 4, 6]]
-  expect find(Survey(Layout.starter()))[0].gap_between(74, 52) == 4
+}
+
+test "the gap between two carriers changes halfway through each step, out and back" {
+  survey = Survey(Layout.starter())
+  lanes = find(survey)[0]
+  var traffic = Traffic(), shown = List<Size?>()
+  for _ in 0..4 {
+    _ = traffic.advance(survey)
+    (left, right) = (traffic.carriers[10], traffic.carriers[6])
+    shown += [lanes.gap_between(left, right, 0.4), lanes.gap_between(left, right, 0.6)]
+  }
+
+  expect shown == [1, 2, 2, 4, 4, 6, 6, 4]
+}
+
+test "the pair that drifts farthest comes first" {
+  var layout = Layout.starter()
+  layout.put_all(:paddy, [4, 15, 16])
+  layout.put_all(:hamlet, [7, 15])
+  layout.put_all(:granary, [22, 41])
+  expect gaps(layout) == [[1, 2, 4, 6], [1, 2]]
 }
 
 test "lanes are twins only as far as both run straight" {
