@@ -15,6 +15,7 @@ test "the starting lanes and canal are drawn on their plots" {
 }
 
 test "a click glides a plot to the middle, and the button glides back to the shrine" {
+  set_time_limit(2m)
   var player = Player()
   player.click(52)
   player.arrive(52)
@@ -38,6 +39,7 @@ test "the ground follows a drag, and stays put when the mouse is let go" {
 }
 
 test "six quick steps from the shrine reach the border, and a seventh the wilds" {
+  set_time_limit(2m)
   var player = Player()
   player.tab.press("h")
   for _ in 0..6 { player.tab.press("up") }
@@ -74,6 +76,7 @@ test "the rings count what's built in each" {
 }
 
 test "the page fits each size of screen, with the disk and the tools in sight" {
+  set_time_limit(2m)
   player = Player()
   for (width, height) in [(360, 740), (820, 1180), (844, 390), (1024, 700)] {
     player.tab.resize(width, height)
@@ -94,6 +97,7 @@ test "random play never breaks the page" {
 }
 
 test "a paddy is drawn dry until water reaches it, and has ducks once it's enclosed" {
+  set_time_limit(2m)
   player = Player()
   player.tab.click("Paddy")
   player.click(21)

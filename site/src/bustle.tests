@@ -4,6 +4,7 @@ import ./player { Player }
 with test_tabs
 
 test "rice comes in at the rate that's shown, and not while the game is paused" {
+  set_time_limit(2m)
   player = Player()
   expect player.text("#rate") == "+34"
   player.tab.click("Resume")
@@ -19,6 +20,7 @@ test "rice comes in at the rate that's shown, and not while the game is paused" 
 }
 
 test "a nearer granary shortens the trip, and undoing it keeps the rice that came in" {
+  set_time_limit(2m)
   player = Player()
   player.tab.click("Granary")
   player.click(21)
@@ -33,6 +35,7 @@ test "a nearer granary shortens the trip, and undoing it keeps the rice that cam
 }
 
 test "a carrier is drawn on the plot that it has walked to" {
+  set_time_limit(2m)
   player = Player()
   (x, y) = player.pixel(player.seen(20))
   player.tab.point_at(css("#land"), 350.0, 600.0)

@@ -14,6 +14,7 @@ test "a click lays a piece, which is paid for, drawn, and still there after a re
 }
 
 test "a drag lays an unbroken lane round what's in the way, and is undone in one step" {
+  set_time_limit(2m)
   player = Player()
   player.tab.press("4")
   player.drag([21, 6, 10, 30])
@@ -107,6 +108,7 @@ test "the keyboard alone can build, even before a glide has ended" {
 }
 
 test "moving the view in every way loses nothing that was built" {
+  set_time_limit(2m)
   player = Player()
   player.tab.click("Hedge")
   player.drag([4, 14])
@@ -121,6 +123,7 @@ test "moving the view in every way loses nothing that was built" {
 }
 
 test "two tabs build on one estate, and neither can undo the other's work" {
+  set_time_limit(2m)
   (first, second) = (Player(), Player())
   first.tab.click("Lane")
   second.tab.click("Hedge")

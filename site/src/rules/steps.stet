@@ -55,7 +55,10 @@ pub fn Steps.new(take terrain: Terrain) -> Steps {
   loop {
     // Every count so far is the length of a way, and no plot inside the edge offers a shorter one.
     invariant every plot in 0..plot_count { leads_down(terrain, counts, plot) }
-    invariant every plot in 0..plot_count { if counts[plot] is some(count) { count <= farthest } }
+    invariant every plot in 0..plot_count {
+      if counts[plot] is some(count) { count <= farthest }
+    }
+
     invariant every plot in 0..plot_count {
       if terrain.is_open[plot] { has_no_shortcut(counts, plot, farthest) }
     }
