@@ -27,7 +27,13 @@ h1 { font-size: 1.6rem; line-height: 1.05 }
 
 .store { display: flex; gap: 1.5rem; margin: 0.8rem 0 0 }
 .store div { display: flex; flex-direction: column-reverse }
-.store dd { margin: 0; font: 700 1.9rem/1.1 var(--font-heading); font-variant-numeric: lining-nums tabular-nums }
+
+.store dd {
+  margin: 0;
+  font: 700 1.9rem/1.1 var(--font-heading);
+  font-variant-numeric: lining-nums tabular-nums;
+}
+
 .store dt { font-size: 0.8rem; font-weight: normal; color: var(--muted-foreground) }
 #rice { color: var(--primary-text) }
 
@@ -62,7 +68,13 @@ h1 { font-size: 1.6rem; line-height: 1.05 }
 .corner button { width: 2.25rem; height: 2.25rem; border-radius: 50% }
 .corner button:not(.primary) { border: 1px solid var(--rule); background: var(--sheet) }
 
-.game > aside { grid-area: side; display: flex; flex-direction: column; gap: 0.75rem; overflow-y: auto }
+.game > aside {
+  grid-area: side;
+  display: flex;
+  flex-direction: column;
+  gap: 0.75rem;
+  overflow-y: auto;
+}
 
 .sheet {
   display: grid;
@@ -76,14 +88,23 @@ h1 { font-size: 1.6rem; line-height: 1.05 }
 }
 
 .sheet h2 { font-size: 1.2rem; line-height: 1.2 }
-.sheet > header { display: flex; align-items: baseline; justify-content: space-between; gap: 0.5rem }
+
+.sheet > header {
+  display: flex;
+  align-items: baseline;
+  justify-content: space-between;
+  gap: 0.5rem;
+}
 
 /* The words change as the mouse moves, and what's below them shouldn't jump. */
 .inspector { min-height: 7.2rem; align-content: start }
 
 /* A tablet, or a small window, has the tools under the disk. */
 @media (width < 66rem) {
-  .game { grid-template: "header side" auto "stage side" 1fr "tools side" auto / minmax(0, 1fr) 16rem }
+  .game {
+    grid-template: "header side" auto "stage side" 1fr "tools side" auto / minmax(0, 1fr) 16rem;
+  }
+
   .game > header { display: flex; align-items: center; justify-content: space-between; gap: 1rem }
   h1 { max-width: 10em; font-size: 1.25rem }
   .store { margin: 0; gap: 1rem; text-align: end; white-space: nowrap }
@@ -93,13 +114,24 @@ h1 { font-size: 1.6rem; line-height: 1.05 }
 
 /* A phone, or anything that's held upright, has one column. */
 @media (width < 44rem), (width < 66rem) and (orientation: portrait) {
-  .game { grid-template: "header" "stage" "tools" "side" / minmax(0, 1fr); gap: 0.6rem; height: auto; padding: 0.6rem }
+  .game {
+    grid-template: "header" "stage" "tools" "side" / minmax(0, 1fr);
+    gap: 0.6rem;
+    height: auto;
+    padding: 0.6rem;
+  }
+
   .stage { height: min(100vw, 70dvh) }
   .game > aside { display: grid; grid-template-columns: repeat(auto-fit, minmax(17rem, 1fr)) }
 }
 
 /* A phone on its side has no height to spare, so the disk gets a column to itself. */
 @media (height < 32rem) and (orientation: landscape) {
-  .game { grid-template: "stage header" auto "stage tools" auto "stage side" 1fr / 100dvh minmax(0, 1fr); height: auto; padding: 0.5rem }
+  .game {
+    grid-template: "stage header" auto "stage tools" auto "stage side" 1fr / 100dvh minmax(0, 1fr);
+    height: auto;
+    padding: 0.5rem;
+  }
+
   .stage { position: sticky; top: 0.5rem; height: calc(100dvh - 1rem) }
 }

@@ -10,6 +10,15 @@ li {
 }
 
 li.current { color: var(--foreground); font-weight: 700 }
-.bar { display: flex; min-width: 3px; height: 0.6rem; border-radius: 2px; overflow: hidden; background: #a5c673 }
+
+.bar {
+  display: flex;
+  min-width: 3px;
+  height: 0.6rem;
+  border-radius: 2px;
+  overflow: hidden;
+  background: #a5c673;
+}
+
 .built { background: var(--vermilion) }
 .count { text-align: end; font-variant-numeric: tabular-nums; white-space: nowrap }

@@ -1,4 +1,12 @@
-.tools { grid-area: tools; display: flex; flex-direction: column; gap: 0.6rem; min-height: 0; overflow-y: auto }
+.tools {
+  grid-area: tools;
+  display: flex;
+  flex-direction: column;
+  gap: 0.6rem;
+  min-height: 0;
+  overflow-y: auto;
+}
+
 .tool-list { display: grid; gap: 0.2rem; padding: 3px }
 
 .tool {
@@ -13,7 +21,12 @@
 }
 
 .tool:hover { background: var(--sheet) }
-.tool[aria-pressed="true"] { background: var(--sheet); border-color: var(--primary); box-shadow: 0 0 0 1px var(--primary) }
+
+.tool[aria-pressed="true"] {
+  background: var(--sheet);
+  border-color: var(--primary);
+  box-shadow: 0 0 0 1px var(--primary);
+}
 
 .swatch {
   display: grid;
@@ -36,7 +49,18 @@
 
 .name { flex: 1; text-align: start }
 .cost { font-variant-numeric: tabular-nums; font-size: 0.85rem }
-.cost::before { content: ""; display: inline-block; width: 8px; height: 8px; margin-right: 0.3em; border: 1px solid #8a5f23; border-radius: 50%; background: #ffd84d }
+
+.cost::before {
+  content: "";
+  display: inline-block;
+  width: 8px;
+  height: 8px;
+  margin-right: 0.3em;
+  border: 1px solid #8a5f23;
+  border-radius: 50%;
+  background: #ffd84d;
+}
+
 .cost.too-dear { color: var(--primary-text); text-decoration: line-through }
 kbd { opacity: 0.65 }
 .hint { font-size: 0.85rem; line-height: 1.4; padding: 0 0.4rem }
