@@ -3,25 +3,25 @@ import extra/gestures { Motion }
 import widgets/toasts
 import ./draw/brush { Lens }
 import ./game
+import ./grip { Grip, Vantage }
 import ./measuring
 import ./plane/disk { Point }
 import ./plane/sight
 import ./rules/estate { Refusal }
 import ./rules/land { Plot }
-import ./rules/steps
 import ./tools { Tool }
 import ./viewpoint
 
 // A plot that's narrower than this many pixels is too small to aim at. A click glides to it.
 const least_target = 14.0
 
-// A stroke paints. `last` is the plot that it was on, or none while it's off the workable land.
-data Stroke { last: Plot?, has_complained: Bool = false }
-
 pub var tool = Tool.look
 
 var pointers = gestures.Pointers.new()
-var stroke: Stroke? = none
+var grip: Grip? = none
+
+// A stroke says only once that the rice has run out.
+var has_complained = false
 
 // Where the mouse is in the disk.
 var hovered: Point? = none
@@ -39,11 +39,15 @@ pub live plot = land.plot_at(@tile.stance.tile)
 pub fn choose(chosen: Tool) {
   @tool = chosen
   measuring.pull_up()
-  @stroke = none
+  @grip = none
 }
 
 fn lens_of(event: PointerEvent) -> Lens { Lens { radius: event.width / 2.0 } }
 fn seen_at(event: PointerEvent) -> Point { lens_of(event).to_disk(event.x, event.y) }
+
+fn vantage_of(event: PointerEvent) -> Vantage {
+  Vantage { camera: viewpoint.camera, lens: lens_of(event) }
+}
 
 // The plot under the pointer, if it's large enough to work on.
 fn target_of(event: PointerEvent) -> Plot? {
@@ -55,32 +59,37 @@ fn target_of(event: PointerEvent) -> Plot? {
 // Nothing is laid yet, since a second finger may still turn this into a move of the view.
 pub fn press(event: PointerEvent) {
   @pointers.press(event)
-  @stroke = none
-  if @pointers.count() > 1 or event.button != 0 or not @tool.paints() { return }
-  if target_of(event) is some(first) {
-    @stroke = Stroke { last: first }
-    game.begin_stroke()
-  }
+  @grip = none
+  if @pointers.count() > 1 or event.button != 0 or @tool == :look { return }
+  pressed = target_of(event) else return
+  viewpoint.stop_gliding()
+  @grip = Grip(vantage_of(event), pressed)
+  @has_complained = false
+  game.begin_stroke()
 }
 
 pub fn move(event: PointerEvent) {
   @hovered = if event.touch { none } else { seen_at(event) }
   motion = @pointers.move(event) else return
-  if @stroke is none { pan(motion, lens_of(event)) } else { extend_stroke(target_of(event)) }
+  if @grip is not none and @tool.paints() {
+    extend_stroke(event)
+  } else {
+    pan(motion, lens_of(event))
+  }
 }
 
 pub fn lift(event: PointerEvent) {
-  @stroke = none
+  held = @grip.take()
   if not @pointers.lift(event) { return }
-  if event.button == 0 and @tool != :look and target_of(event) is some(target) {
-    use_once(target)
+  if event.button == 0 and held is some(press) {
+    if press.clicked(vantage_of(event)) is some(target) { use_once(target) }
   } else {
     viewpoint.glide_to_seen(seen_at(event))
   }
 }
 
 pub fn cancel(event: PointerEvent) {
-  @stroke = none
+  @grip = none
   @pointers.cancel(event)
 }
 
@@ -100,26 +109,16 @@ fn pan(motion: Motion, lens: Lens) {
   viewpoint.drag(from, lens.to_disk(motion.x, motion.y))
 }
 
-fn extend_stroke(target: Plot?) {
-  var current = copy @stroke else return
-  for along in plots_between(current.last, target) {
-    if use_on(along) is some(:too_poor(cost)) and not current.has_complained {
+fn extend_stroke(event: PointerEvent) {
+  var held = copy @grip else return
+  for along in held.drag_to(vantage_of(event), target_of(event)) {
+    if use_on(along) is some(:too_poor(cost)) and not @has_complained {
       complain(:too_poor(cost))
-      current.has_complained = true
+      @has_complained = true
     }
   }
 
-  current.last = target
-  @stroke = current
-}
-
-// A quick drag skips plots, so a stroke is filled in along the shortest way.
-fn plots_between(from: Plot?, to: Plot?) -> List<Plot> {
-  match (from, to) {
-    (some(start), some(end)) => steps.overland_to(end).way(start) else []
-    (some(only), none) | (none, some(only)) => [only]
-    (none, none) => []
-  }
+  @grip = held
 }
 
 // Uses the tool on the outlined tile, or on the one that will be once a glide has ended.

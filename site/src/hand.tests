@@ -164,3 +164,77 @@ test "a damaged save starts a new game, and says so" {
   expect player.tab.is_visible("Your saved game couldn't be read, so this is a new one.")
   expect player.text("#rice") == "30"
 }
+
+test "scrolling with the button held clears nothing, wherever the mouse ends up" {
+  player = Player()
+  player.tab.click("Clear")
+  player.hover(4)
+  player.tab.pointer_down()
+  player.tab.scroll_by(css("#land"), 0.0, -400.0)
+  player.tab.pointer_up()
+  expect player.layout() == Layout.starter()
+}
+
+test "gliding by a key with the button held clears nothing" {
+  player = Player()
+  player.tab.click("Clear")
+
+  // This is a meadow, and a glide to the shrine brings the canal to where it was.
+  player.hover(28)
+  player.tab.pointer_down()
+  player.tab.press("h")
+  wait(2s)
+  player.tab.pointer_up()
+  expect player.layout() == Layout.starter()
+}
+
+test "a stroke keeps what it did before the view moved, and goes no farther" {
+  player = Player()
+  player.tab.click("Clear")
+  player.hover(3)
+  player.tab.pointer_down()
+  player.hover(11)
+  player.tab.press("up")
+  wait(2s)
+  player.hover(3)
+  player.tab.pointer_up()
+  var wanted = Layout.starter()
+  wanted.put_all(:meadow, [3, 11])
+  expect player.layout() == wanted
+}
+
+test "a press during a glide stops it, and works on the plot that was pressed" {
+  player = Player()
+  player.tab.click("Clear")
+  player.hover(1)
+  player.tab.press("h")
+  player.tab.pointer_down()
+  wait(2s)
+  player.tab.pointer_up()
+  var wanted = Layout.starter()
+  wanted.put(1, :meadow)
+  expect player.layout() == wanted and player.color(52) == "#ecd9a5"
+}
+
+test "a click that slips over a side works on the plot that was pressed" {
+  player = Player()
+  player.tab.click("Clear")
+  player.point(player.seen(7, x: -0.98))
+  player.tab.pointer_down()
+  player.point(player.seen(7, x: -1.02))
+  player.tab.pointer_up()
+  expect player.layout() == Layout.starter()
+  player.tab.pointer_down()
+  player.point(player.seen(7, x: -0.98))
+  player.tab.pointer_up()
+  expect player.pieces([1]) == [:meadow]
+}
+
+test "a press that began with Look doesn't become a use of another tool" {
+  player = Player()
+  player.hover(1)
+  player.tab.pointer_down()
+  player.tab.press("8")
+  player.tab.pointer_up()
+  expect player.layout() == Layout.starter()
+}

@@ -39,6 +39,12 @@ pub fn step(direction: Point) {
   glide_to(sight.tile_toward(settled(), direction).frame.center())
 }
 
+pub fn stop_gliding() {
+  claim never uses Storage
+
+  @camera.stop_gliding()
+}
+
 pub fn destination() -> Placed { sight.middle_tile(settled()) }
 
 // Keys count from where a glide will end, so that quick presses aren't lost.

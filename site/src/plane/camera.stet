@@ -33,6 +33,8 @@ pub fn Camera.drag(edit self, from: Point, to: Point) {
 
 pub fn Camera.glide_to(edit self, ground: Point) { @target = within_bounds(ground) }
 
+pub fn Camera.stop_gliding(edit self) { @target = none }
+
 pub fn Camera.advance(edit self, seconds: F64) {
   target = @target else return
   if @motion.apply(target).length() < 0.002 { return @finish_glide() }

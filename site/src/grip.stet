@@ -1,0 +1,52 @@
+// A tool that's held down on the land. It works only while the view stays as it was at the press,
+// since any move of the view slides plots under the pointer that the player never aimed at.
+import ./draw/brush { Lens }
+import ./plane/camera { Camera }
+import ./rules/land { Plot }
+import ./rules/steps
+
+// All that decides which plot is at which pixel.
+pub data Vantage { camera: Camera, lens: Lens }
+
+// `last` is the plot that the pointer was on, or none while it's off the workable land.
+pub type Grip {
+  pub readonly vantage: Vantage,
+  pub readonly pressed: Plot,
+  pub readonly last: Plot?,
+}
+
+pub fn Grip.new(take vantage: Vantage, pressed: Plot) -> Grip {
+  claim identical(result.vantage, vantage) and result.pressed == pressed and result.last == pressed
+
+  Grip { vantage, pressed, last: pressed }
+}
+
+// The plot to work on if the pointer is let go without having been dragged.
+pub fn Grip.clicked(self, now: Vantage) -> Plot? {
+  claim result == if now == @vantage { some(@pressed) } else { none }
+
+  if now == @vantage { @pressed } else { none }
+}
+
+// The plots to work on when the pointer is dragged to `target`.
+pub fn Grip.drag_to(edit self, now: Vantage, target: Plot?) -> List<Plot> {
+  claim if now != @vantage { result.is_empty() }
+  claim identical(@vantage, old @vantage) and @pressed == old @pressed
+
+  // Nothing is worked on but the two ends, and an unbroken line between them.
+  claim if result.first() is some(first) { first == (old @last else target) }
+  claim if result.last() is some(last) { last == (target else old @last) }
+  claim every i in 1..result.size { land.neighbors(result[i - 1]).has(result[i]) }
+
+  if now != @vantage { return [] }
+  plots_between(replace(edit @last, target), target)
+}
+
+// A quick drag skips plots, so a stroke is filled in along the shortest way.
+fn plots_between(from: Plot?, to: Plot?) -> List<Plot> {
+  match (from, to) {
+    (some(start), some(end)) => steps.overland_to(end).way(start) else []
+    (some(only), none) | (none, some(only)) => [only]
+    (none, none) => []
+  }
+}
