@@ -1,9 +1,12 @@
+import widgets/dialog
 import widgets/toasts
 import widgets/tooltips
 import ./board { Board }
 import ./bustle
 import ./commands
 import ./game
+import ./grip { Grip, Vantage }
+import ./hand
 import ./panels/corners { Corners }
 import ./panels/drift { Drift }
 import ./panels/guide { Guide }
@@ -11,6 +14,45 @@ import ./panels/inspector { Inspector }
 import ./panels/rings { Rings }
 import ./panels/scroll { Scroll }
 import ./panels/toolbar { Toolbar }
+import ./rules/estate { Estate }
+import ./rules/land { Plot }
+import ./rules/layout { Layout }
+import ./viewpoint
+
+// The claims here cover every handler and task of the page, including any that's added later.
+
+// What's built changes only by a tool, by Undo or Redo, or by starting over after a yes.
+claim never uses Storage.set except [
+  game.lay,
+  game.clear,
+  game.earn,
+  game.take_reward,
+  game.undo_stroke,
+  game.redo_stroke,
+  game.start_over,
+]
+
+claim never uses Layout.put except [hand.use_on, Layout.starter]
+claim before game.start_over() { dialog.confirm returned true }
+
+// A tool works only on a plot that was aimed at: the outlined one for Enter, or one from a grip.
+claim before Estate.lay(_, plot, _) { was_aimed_at(plot) }
+claim before Estate.clear(_, plot) { was_aimed_at(plot) }
+
+// A grip gives plots only in the view of its press, so it has to be told the truth about the view.
+claim never uses Grip.new except [hand.press]
+claim before Grip.clicked(_, now) { is_present_view(now) }
+claim before Grip.drag_to(_, now, _) { is_present_view(now) }
+
+spec fn was_aimed_at(plot: Plot) -> Bool {
+  hand.outlined_plot returned some(plot)
+    or Grip.clicked returned some(plot)
+    or any Grip.drag_to(_, _, _) returned plots { plots.has(plot) }
+}
+
+spec fn is_present_view(now: Vantage) -> Bool {
+  any hand.vantage_of(_) returned seen { identical(seen, now) }
+}
 
 view Page() {
   <main class="game" on.keydown={commands.hear(event)}>

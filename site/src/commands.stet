@@ -11,7 +11,9 @@ import ./viewpoint
 
 pub type Action = step(x: Int, y: Int) | go_home | choose(Tool) | undo | redo | pause | help
 
-const general: List<Command<Action>> = [
+// These never change. They aren't constants because the prover can't follow how a constant's keys
+// are checked, and it has to read the whole page for the claims in app.stet.
+live general: List<Command<Action>> = [
   Command { id: :step(0, 1), label: "Step up", keys: "up" },
   Command { id: :step(0, -1), label: "Step down", keys: "down" },
   Command { id: :step(-1, 0), label: "Step left", keys: "left" },
@@ -24,19 +26,21 @@ const general: List<Command<Action>> = [
   Command { id: :help, label: "How to play", keys: "?" },
 ]
 
-const tool_commands: List<Command<Action>> = Tool.all.map(tool => {
+live tool_commands: List<Command<Action>> = Tool.all.map(tool => {
   Command { id: Action.choose(tool), label: tool.label, keys: tool.shortcut }
 })
 
-pub const all = general + tool_commands
+pub live all = @general + @tool_commands
 
 var listener = shortcuts.Listener()
 
 pub fn hear(event: KeyEvent) {
-  if @listener.press(event, all) is some(chosen) { run(chosen) }
+  if @listener.press(event, @all) is some(chosen) { run(chosen) }
 }
 
 pub fn run(chosen: Action) {
+  claim never uses Storage except [game.undo_stroke, game.redo_stroke]
+
   match chosen {
     :step(x, y) => {
       hand.leave()

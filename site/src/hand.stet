@@ -46,6 +46,8 @@ fn lens_of(event: PointerEvent) -> Lens { Lens { radius: event.width / 2.0 } }
 fn seen_at(event: PointerEvent) -> Point { lens_of(event).to_disk(event.x, event.y) }
 
 fn vantage_of(event: PointerEvent) -> Vantage {
+  claim identical(result.camera, viewpoint.camera)
+
   Vantage { camera: viewpoint.camera, lens: lens_of(event) }
 }
 
@@ -58,6 +60,8 @@ fn target_of(event: PointerEvent) -> Plot? {
 
 // Nothing is laid yet, since a second finger may still turn this into a move of the view.
 pub fn press(event: PointerEvent) {
+  claim never uses Storage
+
   @pointers.press(event)
   @grip = none
   if @pointers.count() > 1 or event.button != 0 or @tool == :look { return }
@@ -89,6 +93,8 @@ pub fn lift(event: PointerEvent) {
 }
 
 pub fn cancel(event: PointerEvent) {
+  claim never uses Storage
+
   @grip = none
   @pointers.cancel(event)
 }
@@ -97,6 +103,8 @@ pub fn leave() { @hovered = none }
 
 // The wheel pulls on the middle of the disk, so that it moves as far wherever the mouse is.
 pub fn scroll(event: PointerEvent) {
+  claim never uses Storage
+
   if event.ctrl or event.meta { return }
   event.prevent_default()
   motion = gestures.wheel(event)
@@ -105,6 +113,8 @@ pub fn scroll(event: PointerEvent) {
 }
 
 fn pan(motion: Motion, lens: Lens) {
+  claim never uses Storage
+
   from = lens.to_disk(motion.x - motion.dx, motion.y - motion.dy)
   viewpoint.drag(from, lens.to_disk(motion.x, motion.y))
 }
@@ -124,10 +134,14 @@ fn extend_stroke(event: PointerEvent) {
 // Uses the tool on the outlined tile, or on the one that will be once a glide has ended.
 pub fn use_on_outlined() {
   if @tool == :look { return }
-  match land.plot_at((@hovered_tile else viewpoint.destination()).stance.tile) {
+  match outlined_plot() {
     some(target) => use_once(target)
     none => toasts.show("Your land ends six steps from the shrine.", kind: :warning)
   }
+}
+
+fn outlined_plot() -> Plot? {
+  land.plot_at((@hovered_tile else viewpoint.destination()).stance.tile)
 }
 
 fn use_once(target: Plot) {
