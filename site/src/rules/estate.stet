@@ -15,11 +15,17 @@ pub type Estate { pub readonly layout: Layout, pub readonly earned: Int }
 pub Estate is Json
 
 pub fn Estate.new(take layout: Layout) -> Estate {
+  claim result.layout == layout and result.rice() == first_rice
+
   earned = layout.cost() + first_rice
   Estate { layout, earned }
 }
 
-pub fn Estate.rice(self) -> Int { @earned - @layout.cost() }
+pub fn Estate.rice(self) -> Int {
+  claim result >= 0 and result + @layout.pieces.sum(piece => Int(piece.cost)) == @earned
+
+  @earned - @layout.cost()
+}
 
 // Why the piece can't be laid on the plot, or none if it can.
 pub fn Estate.refusal(self, plot: Plot, piece: Piece) -> Refusal? {
@@ -32,16 +38,36 @@ pub fn Estate.refusal(self, plot: Plot, piece: Piece) -> Refusal? {
 
 pub fn Estate.lay(edit self, plot: Plot, piece: Piece) -> Refusal? {
   spec before = old @layout.at(plot)
+  spec makes_bridge = (before == :lane and piece == :canal) or (before == :canal and piece == :lane)
+
+  // It's refused for just these reasons, and then nothing changes.
+  claim result
+    == if is_spring(plot) {
+      some(Refusal.spring)
+    } else if before != :meadow and not makes_bridge {
+      some(Refusal.occupied(before))
+    } else if piece.cost > old @rice() {
+      some(Refusal.too_poor(piece.cost))
+    } else {
+      none
+    }
+
   claim if result is not none { identical(self, old self) }
   claim keeps_all_but(old self, self, plot)
-  claim if before == :meadow and not is_spring(plot) and piece.cost <= old @rice() {
-    result is none and @layout.at(plot) == piece and @rice() == old @rice() - piece.cost
+
+  // Otherwise the player pays for the piece that was chosen, even where it makes a bridge.
+  claim if result is none {
+    @layout.at(plot) == (if makes_bridge { Piece.bridge } else { piece })
+      and @rice() == old @rice() - piece.cost
   }
 
-  // Laying never destroys anything. At most, a lane and a canal become a bridge.
+  // Laying never destroys anything, cuts a road, stops water or makes rice.
   claim before == :meadow
     or @layout.at(plot) == before
     or (before is :lane | :canal and @layout.at(plot) == :bridge)
+  claim if before.is_walkable() { @layout.at(plot).is_walkable() }
+  claim if before.is_channel() { @layout.at(plot).is_channel() }
+  claim 0 <= @rice() <= old @rice()
 
   if @refusal(plot, piece) is some(refusal) { return refusal }
   @layout.put(plot, laid_over(@layout.at(plot), piece) else panic("it wasn't refused"))

@@ -33,3 +33,21 @@ test "a saved estate reads back, unless it's in debt or the wrong size" {
   expect json.try_decode<Estate>(saved.replace("\"earned\":124", "\"earned\":93")) is none
   expect json.try_decode<Estate>(saved.replace("\"hamlet\",", "")) is none
 }
+
+// The claims take their prices from the table. A saved game's rice is worked out from them too, so
+// a dearer piece would put old saves in debt, and they could no longer be read.
+test "the prices are the ones that saved games paid" {
+  expect Piece.all.map(piece => "{piece.name} {piece.cost}").join(", ")
+    == "meadow 0, paddy 3, canal 2, lane 1, bridge 3, hamlet 12, granary 25, hedge 2"
+}
+
+test "a bridge can be finished with the last sack, and the rest of its price is what's asked" {
+  var estate = Estate(Layout.empty())
+  for plot in 1..=9 { expect estate.lay(plot, :paddy) is none }
+  expect estate.lay(10, :lane) is none and estate.lay(11, :lane) is none
+  expect estate.lay(10, :canal) == :too_poor(2)
+  estate.earn(1)
+  expect estate.lay(10, :canal) is none and estate.rice() == 0
+  estate.clear(10)
+  expect estate.rice() == 3
+}
