@@ -2,6 +2,7 @@
 import storage
 import extra/undo
 import widgets/toasts
+import ./rules/cord { Cord }
 import ./rules/decrees { Decree }
 import ./rules/estate { Refusal }
 import ./rules/land { Plot }
@@ -58,7 +59,7 @@ pub fn clear(plot: Plot) {
 
 pub fn earn(sacks: Size) { @slot.change(it => it.estate.earn(sacks)) }
 
-pub fn take_reward(met: Decree) { @slot.change(it => it.take_reward(met)) }
+pub fn take_reward(asked: Decree, cord: Cord?) { @slot.change(it => it.take_reward(asked, cord)) }
 
 pub fn start_over() {
   @slot.set(Reign())

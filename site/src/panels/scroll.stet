@@ -23,7 +23,7 @@ view Current(decree: Decree) {
     if @is_met { <strong>"Done. "</strong> {decree.lesson()} } else { <q>{decree.order()}</q> }
   </p>
   if @is_met {
-    <button class="primary" on.click={game.take_reward(decree)}>
+    <button class="primary" on.click={game.take_reward(decree, measuring.pegged)}>
       "Take {decree.reward} sacks"
     </button>
   } else {

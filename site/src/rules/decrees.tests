@@ -20,7 +20,7 @@ fn build(edit reign: Reign, piece: Piece, plots: [Plot]) {
 fn finish(edit reign: Reign, decree: Decree) {
   expect reign.decree() == decree
   expect decree.progress(Survey(reign.estate.layout), Cord(126, 176)) == decree.goal
-  reign.take_reward(decree)
+  reign.take_reward(decree, Cord(126, 176))
 }
 
 test "every decree can be met in turn, and the rewards pay for all but the last" {

@@ -1,8 +1,10 @@
 // A whole game, as it's saved.
 import json { Json }
+import ./cord { Cord }
 import ./decrees { Decree }
 import ./estate { Estate }
 import ./layout { Layout }
+import ./survey { Survey }
 
 // `fulfilled` counts the decrees whose rewards have been taken.
 pub data Reign { estate: Estate, fulfilled: Size = 0 }
@@ -12,17 +14,27 @@ pub fn Reign.new() -> Reign { Reign { estate: Estate(Layout.starter()) } }
 
 pub fn Reign.decree(self) -> Decree? { Decree.all.get(@fulfilled) }
 
-// The decree is named, so that asking twice or from two tabs pays only once.
-pub fn Reign.take_reward(edit self, decree: Decree) {
-  claim if old @decree() == decree {
+// The decree is named, so that asking twice or from two tabs pays only once. It's judged on this
+// game's own land, since another tab may have cleared something since the button was drawn.
+pub fn Reign.take_reward(edit self, decree: Decree, cord: Cord?) {
+  spec is_due =
+    old @decree() == decree and decree.progress(Survey(old @estate.layout), cord) >= decree.goal
+
+  claim if is_due {
     @estate.rice() == old @estate.rice() + decree.reward and @fulfilled == old @fulfilled + 1
   } else {
     identical(self, old self)
   }
 
-  claim @decree() != decree
+  claim if is_due { @decree() != decree }
+
+  // Nothing built is lost, and no decree that has been paid comes round again.
+  claim @estate.layout == old @estate.layout
+  claim if Int(decree) < old @fulfilled { identical(self, old self) }
+  claim @fulfilled >= old @fulfilled
 
   if @decree() != decree { return }
+  if decree.progress(Survey(@estate.layout), cord) < decree.goal { return }
   @estate.earn(decree.reward)
   @fulfilled += 1
 }
