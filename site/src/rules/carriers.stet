@@ -41,6 +41,7 @@ fn Carrier.walk(edit self, survey: Survey) -> Delivery? {
     @errand == was.errand
       and neighbors(was.here).has(@here)
       and survey.roads.count(@here) == count - 1
+      and survey.roads.next(was.here) == @here
   }
 
   @was_at = @here

@@ -33,6 +33,20 @@ test "a granary next door is passed over if no lane leads to it" {
   expect run(edit traffic, layout, 5) == [Delivery { granary: 2, sacks: 1 }]
 }
 
+test "between granaries that are as near, the first side wins, whichever was built first" {
+  (earlier, later) = each((Plot(5), Plot(7)), (Plot(7), Plot(5)))
+  var layout = Layout.empty(), traffic = Traffic()
+  layout.put(2, :paddy)
+  layout.put(1, :hamlet)
+  layout.put(earlier, :granary)
+  expect run(edit traffic, layout, 3) == [Delivery { granary: earlier, sacks: 1 }]
+
+  // Plot 5 is ahead of the hamlet, and plot 7 is to its right.
+  layout.put(later, :granary)
+  expect run(edit traffic, layout, 9) == [Delivery { granary: 5, sacks: 1 }; 3]
+  expect Survey(layout).roads.way(1) == [1, 5]
+}
+
 test "a carrier whose granary is cleared turns back for the other one" {
   var layout = Layout.starter(), traffic = Traffic()
   _ = run(edit traffic, layout, 1)

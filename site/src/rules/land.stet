@@ -95,6 +95,11 @@ fn arrives_as_charted(plot: Plot, side: Side) -> Bool {
 const are_neighbors_mutual: Bool =
   plots.all(plot => { neighbors(plot).all(other => neighbors(other).has(plot)) })
 
+// Ties are broken by this order.
+const are_neighbors_in_side_order: Bool = plots.all(plot => {
+  neighbors(plot) == [Side.ahead, :left, :behind, :right].filter_map(side => beside(plot, side))
+})
+
 const corners_have_five: Bool = plots.all(plot => Side.all.all(side => has_five(plot, side)))
 
 fn has_five(plot: Plot, side: Side) -> Bool {
@@ -108,5 +113,6 @@ pub proof fn the_chart_is_sound() {
   claim sites.size == plot_count and numbers.size == plot_count
   claim routes_agree
   claim are_neighbors_mutual
+  claim are_neighbors_in_side_order
   claim corners_have_five
 }

@@ -121,6 +121,11 @@ pub fn Steps.next(self, from: Plot) -> Plot? {
       and @count(next) == count - 1
   }
 
+  // Of the neighbors that are as near to a goal, it's the first in the chart's order.
+  claim if result is some(next) {
+    result == neighbors(from).first_where(other => @count(other) == @count(next))
+  }
+
   count = try @counts[from]
   neighbors(from).first_where(next => @counts[next] is some(less) and less + 1 == count)
 }
@@ -132,6 +137,9 @@ pub fn Steps.way(self, from: Plot) -> List<Plot>? {
     is_way(@terrain, way) and way[0] == from and @count(from) == way.size - 1
   }
 
+  // It breaks ties as `next` does, so the way that's shown is the way that's walked.
+  claim if result is some(way) { every i in 1..way.size { @next(way[i - 1]) == way[i] } }
+
   total = try @counts[from]
   var way: List<Plot> = [from], here = from
   while @next(here) is some(next) {
@@ -140,6 +148,8 @@ pub fn Steps.way(self, from: Plot) -> List<Plot>? {
     invariant every i in 1..way.size {
       @terrain.is_open[way[i - 1]] and neighbors(way[i - 1]).has(way[i])
     }
+
+    invariant every i in 1..way.size { @next(way[i - 1]) == way[i] }
 
     way.push(next)
     here = next
