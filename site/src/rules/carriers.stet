@@ -17,6 +17,13 @@ pub type Carrier {
   pub readonly errand: Errand = :resting,
   trail: List<Plot> = [],  // The plots from home up to the one before `here`.
 }
+  // The way that a carrier has come starts at home, and crosses only sides.
+  claim (@trail.first() else @here) == @home
+  claim every i in 1..@trail.size { neighbors(@trail[i - 1]).has(@trail[i]) }
+  claim if @trail.last() is some(last) { neighbors(last).has(@here) }
+  // A carrier never jumps, out or back, and rests only at home.
+  claim @here == @was_at or neighbors(@was_at).has(@here)
+  claim if @errand == :resting { @trail.is_empty() }
 
 pub fn Carrier.new(home: Plot) -> Carrier { Carrier { home, here: home, was_at: home } }
 
@@ -44,6 +51,14 @@ fn Carrier.walk(edit self, survey: Survey) -> Delivery? {
       and survey.roads.next(was.here) == @here
   }
 
+  // The way home is the way that it came, a step at a time.
+  claim if was.errand == :returning
+      or (was.errand is :carrying(_) and survey.roads.next(was.here) is none) {
+    @here == (was.trail.last() else @home) and @errand is not :carrying(_)
+  }
+
+  claim @home == was.home and @was_at == was.here
+
   @was_at = @here
   match @errand {
     :resting => {}
@@ -62,7 +77,12 @@ fn Carrier.walk(edit self, survey: Survey) -> Delivery? {
   none
 }
 
-fn Carrier.step_back(edit self) { @here = @trail.pop() else @home }
+fn Carrier.step_back(edit self) {
+  proved require @was_at == @here
+
+  proof land.sides_are_shared(@trail.last() else @home, @here)
+  @here = @trail.pop() else @home
+}
 
 fn Carrier.is_stranded(self, survey: Survey) -> Bool {
   not (@trail + [@here]).all(plot => survey.layout.at(plot).is_walkable())

@@ -116,3 +116,12 @@ pub proof fn the_chart_is_sound() {
   claim are_neighbors_in_side_order
   claim corners_have_five
 }
+
+pub proof fn sides_are_shared(plot: Plot, other: Plot) {
+  claim neighbors(plot).has(other) == neighbors(other).has(plot)
+
+  the_chart_is_sound()
+  prove plots[plot] == plot and plots[other] == other
+  prove neighbors(plots[plot]).all(next => neighbors(next).has(plots[plot]))
+  prove neighbors(plots[other]).all(next => neighbors(next).has(plots[other]))
+}

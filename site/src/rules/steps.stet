@@ -138,7 +138,9 @@ pub fn Steps.way(self, from: Plot) -> List<Plot>? {
   }
 
   // It breaks ties as `next` does, so the way that's shown is the way that's walked.
-  claim if result is some(way) { every i in 1..way.size { @next(way[i - 1]) == way[i] } }
+  claim if result is some(way) {
+    every i in 1..way.size { @next(way[i - 1]) == way[i] }
+  }
 
   total = try @counts[from]
   var way: List<Plot> = [from], here = from
