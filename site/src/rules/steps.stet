@@ -170,25 +170,73 @@ proof fn no_way_is_shorter(steps: Steps, way: [Plot]) {
 // The steps to one plot over any of the land, whatever is built on it.
 pub fn overland_to(goal: Plot) -> Steps { Steps(Terrain(_ => true, plot => plot == goal)) }
 
+// No plot is in two groups, or twice in one.
+pub spec fn are_apart(found: [List<Plot>]) -> Bool {
+  every n, group in found {
+    every i, plot in group {
+      every m, other in found {
+        every j, same in other {
+          if same == plot { m == n and j == i }
+        }
+      }
+    }
+  }
+}
+
 // Splits the members into groups that are joined side to side.
 pub fn groups(is_member: fn(Plot) -> Bool) -> List<List<Plot>> {
-  var found = List<List<Plot>>(), is_placed = List.filled(plot_count, false)
-  for first in plots {
-    if is_placed[first] or not is_member(first) { continue }
-    var group: List<Plot> = [first], searched = 0
-    is_placed[first] = true
-    while searched < group.size {
-      for next in neighbors(group[searched]) {
-        if is_placed[next] or not is_member(next) { continue }
-        is_placed[next] = true
-        group.push(next)
-      }
+  claim every plot in 0..plot_count {
+    is_member(plot) == any group in result { group.has(plot) }
+  }
 
-      searched += 1
+  claim are_apart(result)
+
+  var found = List<List<Plot>>(), is_placed = List.filled(plot_count, false)
+  for first in 0..plot_count {
+    invariant is_placed.size == plot_count and are_apart(found)
+    invariant every plot in 0..plot_count {
+      is_placed[plot] == any group in found { group.has(plot) }
     }
 
-    found.push(group)
+    invariant every plot in 0..plot_count {
+      if is_placed[plot] { is_member(plot) }
+    }
+
+    invariant every plot in 0..first {
+      if is_member(plot) { is_placed[plot] }
+    }
+
+    if is_placed[first] or not is_member(first) { continue }
+    found.push(gather(first, is_member, edit is_placed))
   }
 
   found
+}
+
+// Places `first`, and all the members that are joined to it.
+fn gather(first: Plot, is_member: fn(Plot) -> Bool, edit is_placed: List<Bool>) -> List<Plot> {
+  proved require is_placed.size == plot_count and is_member(first) and not is_placed[first]
+  claim is_placed.size == plot_count and result.has(first)
+  claim every plot in 0..plot_count {
+    is_placed[plot] == ((old is_placed)[plot] or result.has(plot))
+  }
+
+  claim every plot in result { is_member(plot) and not (old is_placed)[plot] }
+  claim every i in 0..result.size {
+    every j in 0..i { result[i] != result[j] }
+  }
+
+  var group: List<Plot> = [first], searched = 0
+  is_placed[first] = true
+  while searched < group.size {
+    for next in neighbors(group[searched]) {
+      if is_placed[next] or not is_member(next) { continue }
+      is_placed[next] = true
+      group.push(next)
+    }
+
+    searched += 1
+  }
+
+  group
 }

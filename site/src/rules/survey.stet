@@ -20,6 +20,11 @@ pub type Survey {
     @roads.terrain.is_goal[plot] == (@layout.at(plot) == :granary)
       and @roads.terrain.is_open[plot] == @layout.at(plot).is_walkable()
   }
+  // Nobody carries rice over a meadow, a paddy, open water or a hedge.
+  claim every plot in 0..plot_count {
+    @roads.terrain.is_open[plot] == (@layout.at(plot) is not :meadow | :paddy | :canal | :hedge)
+  }
+  claim villages.shares_out_hamlets(@villages, @layout)
 
 pub fn Survey.new(layout: Layout) -> Survey {
   claim result.layout == layout

@@ -12,8 +12,17 @@ pub const full_load = 6
 // `harvest` is the sacks that its paddies have ready for each trip.
 pub data Village { hamlets: List<Plot>, paddies: List<Plot> = [], harvest: Size = 0 }
 
+// Villages are made of hamlets, and each hamlet is in just one.
+pub spec fn shares_out_hamlets(villages: [Village], layout: Layout) -> Bool {
+  steps.are_apart(villages.map(village => village.hamlets)) and every plot in 0..land.plot_count {
+    (layout.at(plot) == :hamlet) == any village in villages { village.hamlets.has(plot) }
+  }
+}
+
 // Each paddy that yields anything is worked by the village of the nearest hamlet in reach.
 pub fn settle(layout: Layout, yield_of: fn(Plot) -> Size) -> List<Village> {
+  claim shares_out_hamlets(result, layout)
+
   var villages =
     steps.groups(plot => layout.at(plot) == :hamlet).map(hamlets => Village { hamlets })
   to_hamlets = Steps(Terrain(_ => true, plot => layout.at(plot) == :hamlet))
