@@ -1,8 +1,10 @@
 // Each hamlet has a carrier, who takes rice to the nearest granary at one step a beat.
 import math
-import ./land { Plot, neighbors }
+import ./land { Plot, neighbors, plot_count }
 import ./survey { Survey }
 import ./villages { Village }
+
+part traffic
 
 pub const beats_a_minute = 60
 
@@ -26,6 +28,34 @@ pub type Carrier {
   claim if @errand == :resting { @trail.is_empty() }
 
 pub fn Carrier.new(home: Plot) -> Carrier { Carrier { home, here: home, was_at: home } }
+
+// Whether the carrier's hamlet and all of the way back to it still stand.
+spec fn can_go_on(carrier: Carrier, survey: Survey) -> Bool {
+  survey.layout.at(carrier.home) == :hamlet
+    and survey.roads.terrain.is_open[carrier.here]
+    and every plot in carrier.trail { survey.roads.terrain.is_open[plot] }
+}
+
+// A beat takes a loaded carrier one step along the road, and any other one step back toward home.
+spec fn has_moved_once(start: Carrier, end: Carrier, survey: Survey) -> Bool {
+  end.was_at == start.here
+    and if end.errand is :carrying(_) {
+      survey.roads.next(start.here) == end.here and end.trail == start.trail + [start.here]
+    } else if start.trail.is_empty() {
+      end.here == start.here and end.trail.is_empty()
+    } else {
+      start.trail == end.trail + [end.here]
+    }
+}
+
+// A load is carried for as long as the road leads on, and then the carrier goes home to rest.
+spec fn errand_after(start: Carrier, survey: Survey) -> Errand {
+  match start.errand {
+    :carrying(_) => if survey.roads.next(start.here) is none { :returning } else { start.errand }
+    :returning => if start.trail.is_empty() { :resting } else { :returning }
+    :resting => :resting
+  }
+}
 
 // The way is chosen afresh at each step, so a new lane or granary is used at once.
 fn Carrier.walk(edit self, survey: Survey) -> Delivery? {
@@ -51,13 +81,10 @@ fn Carrier.walk(edit self, survey: Survey) -> Delivery? {
       and survey.roads.next(was.here) == @here
   }
 
-  // The way home is the way that it came, a step at a time.
-  claim if was.errand == :returning
-      or (was.errand is :carrying(_) and survey.roads.next(was.here) is none) {
-    @here == (was.trail.last() else @home) and @errand is not :carrying(_)
-  }
-
-  claim @home == was.home and @was_at == was.here
+  // Loaded or not, it moves once and stays on the roads.
+  claim @home == was.home and has_moved_once(was, self, survey)
+  claim @errand == errand_after(was, survey)
+  claim if can_go_on(was, survey) { can_go_on(self, survey) }
 
   @was_at = @here
   match @errand {
@@ -85,43 +112,10 @@ fn Carrier.step_back(edit self) {
 }
 
 fn Carrier.is_stranded(self, survey: Survey) -> Bool {
-  not (@trail + [@here]).all(plot => survey.layout.at(plot).is_walkable())
-}
+  claim result == not can_go_on(self, survey)
 
-pub type Traffic { pub readonly carriers: Map<Plot, Carrier> = Map() }
-
-pub fn Traffic.new() -> Traffic { Traffic {} }
-
-// Moves every carrier on by one beat, and returns what reached the granaries.
-pub fn Traffic.advance(edit self, survey: Survey) -> List<Delivery> {
-  @forget_stranded(survey)
-  for village in survey.villages { @send_out(village, survey) }
-
-  var deliveries = List<Delivery>()
-  for _, edit carrier in @carriers {
-    if carrier.walk(survey) is some(delivery) { deliveries.push(delivery) }
-  }
-
-  deliveries
-}
-
-// A carrier whose way home has been cleared starts again from the hamlet, if that still stands.
-fn Traffic.forget_stranded(edit self, survey: Survey) {
-  @carriers.retain((home, carrier) => {
-    survey.layout.at(home) == :hamlet and not carrier.is_stranded(survey)
-  })
-}
-
-// A village's carriers wait until they're all home, and then set out together.
-fn Traffic.send_out(edit self, village: Village, survey: Survey) {
-  for home in village.hamlets { _ = @carriers.get_or_insert(home, Carrier(home)) }
-  if village.hamlets.any(home => @carriers[home].errand != :resting) { return }
-  for at, sacks in village.loads() {
-    home = village.hamlets[at]
-    if sacks > 0 and survey.roads.count(home) is not none {
-      @carriers[home].errand = :carrying(sacks)
-    }
-  }
+  survey.layout.at(@home) != :hamlet
+    or not (@trail + [@here]).all(plot => survey.layout.at(plot).is_walkable())
 }
 
 // What the whole land delivers in a minute if nothing is changed, to the nearest sack.

@@ -40,7 +40,11 @@ pub fn settle(layout: Layout, yield_of: fn(Plot) -> Size) -> List<Village> {
 }
 
 // The sacks for each hamlet's carrier, in the order of `hamlets`.
-pub fn Village.loads(self) -> List<Size> { share(@harvest, @hamlets.size) }
+pub fn Village.loads(self) -> List<Size> {
+  claim result.size == @hamlets.size
+
+  share(@harvest, @hamlets.size)
+}
 
 // Shares a harvest out as evenly as it goes. What the carriers can't take stays in the fields.
 fn share(harvest: Size, carriers: Size) -> List<Size> {
