@@ -14,10 +14,12 @@ import ./panels/inspector { Inspector }
 import ./panels/rings { Rings }
 import ./panels/scroll { Scroll }
 import ./panels/toolbar { Toolbar }
+import ./rules/carriers { Traffic }
+import ./rules/decrees { Decree }
 import ./rules/estate { Estate }
 import ./rules/land { Plot }
 import ./rules/layout { Layout }
-import ./viewpoint
+import ./rules/reign { Reign }
 
 // The claims here cover every handler and task of the page, including any that's added later.
 
@@ -43,6 +45,17 @@ claim before Estate.clear(_, plot) { was_aimed_at(plot) }
 claim never uses Grip.new except [hand.press]
 claim before Grip.clicked(_, now) { is_present_view(now) }
 claim before Grip.drag_to(_, now, _) { is_present_view(now) }
+
+// Rice comes only from a decree's reward, or from what a beat has just delivered.
+claim never uses Estate.earn except [game.earn, Reign.take_reward]
+claim never uses Traffic.advance except [bustle.beat]
+
+claim before game.earn(sacks) { sacks == bustle.deliveries.sum(it => Int(it.sacks)) }
+claim before Estate.earn(_, sacks) { was_delivered(sacks) or Decree.progress returned _ }
+
+spec fn was_delivered(sacks: Size) -> Bool {
+  any Traffic.advance(_, _) returned deliveries { sacks == deliveries.sum(it => Int(it.sacks)) }
+}
 
 spec fn was_aimed_at(plot: Plot) -> Bool {
   hand.outlined_plot returned some(plot)
