@@ -62,6 +62,9 @@ fn target_of(event: PointerEvent) -> Plot? {
 pub fn press(event: PointerEvent) {
   claim never uses Storage
 
+  // Look, the other buttons and a second finger are for moving the view, and never take a grip.
+  claim if @tool == :look or event.button != 0 or @pointers.count() > 1 { @grip is none }
+
   @pointers.press(event)
   @grip = none
   if @pointers.count() > 1 or event.button != 0 or @tool == :look { return }

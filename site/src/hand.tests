@@ -1,6 +1,6 @@
 import test_tabs { css, wait }
 import ./player { Player }
-import ./rules/layout { Layout }
+import ./rules/layout { Layout, Piece }
 
 with test_tabs
 
@@ -11,6 +11,48 @@ test "a click lays a piece, which is paid for, drawn, and still there after a re
   expect player.text("#rice") == "28" and player.color(4) == "#62b6d3"
   player.tab.reload()
   expect player.text("#rice") == "28" and player.color(4) == "#62b6d3"
+}
+
+test "each tool lays the piece that it's named for, at the price on its button" {
+  set_time_limit(2m)
+  player = Player()
+  for piece in [Piece.paddy, :canal, :lane, :hamlet, :granary, :hedge] {
+    player.tab.click(piece.label)
+    player.click(4)
+    expect player.pieces([4]) == [piece] and player.text("#rice") == "{30 - piece.cost}"
+    expect player.text("[aria-pressed=true] .cost") == "{piece.cost}"
+    player.tab.click("Undo")
+  }
+}
+
+test "a drag with a building moves the view, and lays nothing" {
+  var player = Player()
+  player.tab.click("Hamlet")
+  player.drag([21, 4])
+  player.camera.drag(player.seen(21), player.seen(4))
+  expect player.layout() == Layout.starter() and player.color(52) == "#ecd9a5"
+}
+
+test "a stroke lays what it can afford, and says that the rice ran out" {
+  player = Player()
+  player.tab.click("Granary")
+  player.click(21)
+  player.tab.click("Paddy")
+  player.drag([7, 15, 4])
+  expect player.pieces([7, 15, 4]) == [:paddy, :meadow, :meadow]
+  expect player.tab.is_visible("That takes 3 sacks of rice, and you have 2.")
+}
+
+test "each use of Enter is undone by itself" {
+  player = Player()
+  player.tab.click("Clear")
+  for plot in [20, 29] {
+    player.hover(plot)
+    player.tab.press_in(css("#land"), "enter")
+  }
+
+  player.tab.click("Undo")
+  expect player.pieces([20, 29]) == [:meadow, :lane]
 }
 
 test "a drag lays an unbroken lane round what's in the way, and is undone in one step" {
@@ -131,6 +173,18 @@ test "two tabs build on one estate, and neither can undo the other's work" {
   second.click(21)
   expect first.pieces([4, 21]) == [:lane, :hedge] and first.text("#rice") == "27"
   expect first.tab.is_disabled("Undo") and second.tab.is_enabled("Undo")
+}
+
+test "rice that comes in to another tab leaves this one's Undo alone" {
+  set_time_limit(2m)
+  (first, second) = (Player(), Player())
+  first.tab.click("Lane")
+  first.click(4)
+  second.tab.click("Resume")
+  wait(4500ms)
+  expect first.text("#rice") == "33"
+  first.tab.click("Undo")
+  expect first.layout() == Layout.starter() and second.text("#rice") == "34"
 }
 
 test "play goes on when the browser's storage is full" {

@@ -97,6 +97,14 @@ pub fn paint_deliveries(easel: Easel, deliveries: [Delivery], beats: F64) {
 
 // A thread runs between two carriers on twin lanes, and says how many steps apart they are.
 pub fn paint_thread(easel: Easel, lanes: Twins, traffic: Traffic, beats: F64) {
+  // A test can't read words from the canvas.
+  claim before marks.tag(_, words, _, _) {
+    any Twins.gap_between(_, _, _, fraction) returned some(gap) {
+      identical(fraction, beats.floor_mod(1.0))
+        and (words == "{gap}" or words == "{gap.with_noun("step", "steps")} apart")
+    }
+  }
+
   left = traffic.carriers.get(lanes.rungs[0].left) else return
   right = traffic.carriers.get(lanes.rungs[0].right) else return
   gap = lanes.gap_between(left, right, beats.floor_mod(1.0)) else return

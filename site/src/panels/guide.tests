@@ -33,6 +33,22 @@ test "starting over asks first, and can't be undone into the old game" {
   expect player.tab.is_disabled("Undo") and player.tab.count(role(:dialog)) == 0
 }
 
+test "a load from the old game isn't delivered after starting over" {
+  set_time_limit(2m)
+  player = Player()
+  player.tab.press("p")
+  wait(3500ms)
+  player.tab.press("p")
+  player.tab.click("How to play")
+  player.tab.click("Start over")
+  player.tab.click("Erase and start over")
+  player.tab.click("Resume")
+  wait(2s)
+  expect player.text("#rice") == "30"
+  wait(2s)
+  expect player.text("#rice") == "34"
+}
+
 test "far from home, a sign on the rim points to the shrine" {
   player = Player()
   for _ in 0..4 { player.tab.scroll_by(css("#land"), 0.0, -170.0) }

@@ -10,6 +10,11 @@ test "a new game has met no decree" {
   expect Decree.all.map(decree => decree.progress(survey, none)) == [4, 2, 2, 0, 0, 6, 2, 0, 34]
 }
 
+test "the decrees ask and pay what they always have" {
+  expect Decree.all.map(decree => decree.goal) == [8, 4, 5, 2, 1, 8, 5, 5, 600]
+  expect Decree.all.map(decree => decree.reward) == [15, 15, 20, 20, 30, 40, 50, 60, 200]
+}
+
 fn build(edit reign: Reign, piece: Piece, plots: [Plot]) {
   for plot in plots.filter(it => not is_spring(it)) {
     reign.estate.clear(plot)
