@@ -42,6 +42,8 @@ pub fn settle(layout: Layout, yield_of: fn(Plot) -> Size) -> List<Village> {
 // The sacks for each hamlet's carrier, in the order of `hamlets`.
 pub fn Village.loads(self) -> List<Size> {
   claim result.size == @hamlets.size
+  claim result.sum() == min(@harvest, @hamlets.size * full_load)
+  claim every load in result { load <= full_load }
 
   share(@harvest, @hamlets.size)
 }
