@@ -120,6 +120,7 @@ pub proof fn the_chart_is_sound() {
 pub proof fn sides_are_shared(plot: Plot, other: Plot) {
   claim neighbors(plot).has(other) == neighbors(other).has(plot)
 
+  // This follows from what the build worked out for each of the two plots.
   the_chart_is_sound()
   prove plots[plot] == plot and plots[other] == other
   prove neighbors(plots[plot]).all(next => neighbors(next).has(plots[plot]))

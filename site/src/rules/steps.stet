@@ -53,12 +53,15 @@ pub fn Steps.new(take terrain: Terrain) -> Steps {
   var counts: List<Size?> = terrain.is_goal.map(is_goal => if is_goal { some(0) } else { none })
   var farthest: Size = 0
   loop {
-    // Every count so far is the length of a way, and no plot inside the edge offers a shorter one.
+    // Every count so far is the length of a way.
     invariant every plot in 0..plot_count { leads_down(terrain, counts, plot) }
+
+    // None is past the edge.
     invariant every plot in 0..plot_count {
       if counts[plot] is some(count) { count <= farthest }
     }
 
+    // No plot inside the edge offers a shorter way.
     invariant every plot in 0..plot_count {
       if terrain.is_open[plot] { has_no_shortcut(counts, plot, farthest) }
     }
@@ -193,6 +196,7 @@ pub fn groups(is_member: fn(Plot) -> Bool) -> List<List<Plot>> {
 
   var found = List<List<Plot>>(), is_placed = List.filled(plot_count, false)
   for first in 0..plot_count {
+    // The groups so far are apart, and hold just the plots that are placed.
     invariant is_placed.size == plot_count and are_apart(found)
     invariant every plot in 0..plot_count {
       is_placed[plot] == any group in found { group.has(plot) }
@@ -202,6 +206,7 @@ pub fn groups(is_member: fn(Plot) -> Bool) -> List<List<Plot>> {
       if is_placed[plot] { is_member(plot) }
     }
 
+    // No member has been passed over.
     invariant every plot in 0..first {
       if is_member(plot) { is_placed[plot] }
     }

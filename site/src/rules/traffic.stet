@@ -67,13 +67,8 @@ pub fn Traffic.advance(edit self, survey: Survey) -> List<Delivery> {
 
   @muster(survey)
   spec mustered = self
-  prove every village in survey.villages {
-    every home in village.hamlets {
-      survey.layout.at(home) == :hamlet
-        and mustered.carriers.get(home) == at_start(old self, survey, home)
-    }
-  }
 
+  // A hamlet isn't a granary, so a carrier who's sent out has a first step to take.
   prove every village in survey.villages {
     every home in village.hamlets {
       (survey.roads.next(home) is none) == (survey.roads.count(home) is none)
@@ -81,23 +76,8 @@ pub fn Traffic.advance(edit self, survey: Survey) -> List<Delivery> {
   }
 
   @send_out_villages(survey)
-  spec sent = self
-  prove every village in survey.villages {
-    every home in village.hamlets {
-      sent.carriers.get(home) is some(carrier)
-        and carrier.here == at_start(old self, survey, home).here
-        and carrier.trail == at_start(old self, survey, home).trail
-    }
-  }
 
-  prove every village in survey.villages {
-    every home in village.hamlets {
-      if at_start(old self, survey, home).errand == :resting {
-        at_start(old self, survey, home).here == home
-      }
-    }
-  }
-
+  // The beat's claim and `is_sent_out` mean the same by a village that's at rest.
   prove every village in survey.villages {
     is_resting(old self, village, survey)
       == every home in village.hamlets { errand_of(mustered, home) == :resting }
@@ -162,7 +142,6 @@ fn Traffic.send_out_villages(edit self, survey: Survey) {
 
   for number, village in survey.villages {
     invariant is_unmoved(old self, self)
-    invariant sacks_waiting(self, survey) == sacks_waiting(old self, survey)
     invariant every n in 0..number { is_sent_out(old self, self, survey.villages[n], survey) }
     invariant every n in number..survey.villages.size {
       every home in survey.villages[n].hamlets {
@@ -193,7 +172,6 @@ fn Traffic.send_out(edit self, village: Village, survey: Survey) {
 
   if village.hamlets.any(home => @carriers[home].errand != :resting) { return }
   for at, sacks in village.loads() {
-    invariant is_unmoved(old self, self)
     invariant sacks_waiting(self, survey) == sacks_waiting(old self, survey)
     invariant every home in 0..plot_count {
       village.hamlets[..at].has(home) or errand_of(self, home) == errand_of(old self, home)
