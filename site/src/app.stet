@@ -35,6 +35,7 @@ claim never uses Storage.set except [
 ]
 
 claim never uses Layout.put except [hand.use_on, Layout.starter]
+claim never uses Estate.restore except [game.undo_stroke, game.redo_stroke]
 claim before game.start_over() { dialog.confirm returned true }
 
 // A tool works only on a plot that was aimed at: the outlined one for Enter, or one from a grip.

@@ -46,7 +46,7 @@ fn lens_of(event: PointerEvent) -> Lens { Lens { radius: event.width / 2.0 } }
 fn seen_at(event: PointerEvent) -> Point { lens_of(event).to_disk(event.x, event.y) }
 
 fn vantage_of(event: PointerEvent) -> Vantage {
-  claim identical(result.camera, viewpoint.camera)
+  claim identical(result.camera, viewpoint.camera) and identical(result.lens, lens_of(event))
 
   Vantage { camera: viewpoint.camera, lens: lens_of(event) }
 }
@@ -76,6 +76,8 @@ pub fn press(event: PointerEvent) {
 }
 
 pub fn move(event: PointerEvent) {
+  claim never uses outlined_plot
+
   @hovered = if event.touch { none } else { seen_at(event) }
   motion = @pointers.move(event) else return
   if @grip is not none and @tool.paints() {
@@ -86,6 +88,8 @@ pub fn move(event: PointerEvent) {
 }
 
 pub fn lift(event: PointerEvent) {
+  claim never uses outlined_plot
+
   held = @grip.take()
   if not @pointers.lift(event) { return }
   if event.button == 0 and held is some(press) {

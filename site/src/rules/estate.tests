@@ -26,12 +26,13 @@ test "nothing can be built on a spring" (piece: Piece) {
   expect estate.lay(land.shrine, piece) == :spring
 }
 
-test "a saved estate reads back, unless it's in debt or the wrong size" {
+test "a saved estate reads back, unless it's in debt, the wrong size or built on a spring" {
   estate = Estate(Layout.starter())
   saved = json.encode(estate)
   expect json.try_decode<Estate>(saved) == estate
   expect json.try_decode<Estate>(saved.replace("\"earned\":124", "\"earned\":93")) is none
   expect json.try_decode<Estate>(saved.replace("\"hamlet\",", "")) is none
+  expect json.try_decode<Estate>(saved.replace("[\"meadow\"", "[\"lane\"")) is none
 }
 
 // The claims take their prices from the table. A saved game's rice is worked out from them too, so
