@@ -1,0 +1,212 @@
+# Each mistake has a title, its file in site/src with what should catch it, the right code and the
+# wrong code.
+
+# What got past the tests while the game was being built.
+
+the thread's figure is for the farther pair of plots
+rules/twins.stet caught by rules/twins.tests
+- if fraction < 0.5
++ if fraction >= 0.5
+
+the thread's figure is drawn late
+draw/life.stet caught by prove
+- gap_between(left, right, beats.floor_mod(1.0))
++ gap_between(left, right, 0.0)
+
+the thread's figure is drawn one too large
+draw/life.stet caught by prove
+- has_room { "{gap.with_noun(
++ has_room { "{(gap + 1).with_noun(
+
+the narrowest twin lanes come first
+rules/twins.stet caught by rules/twins.tests
+- -Int(twins.widest_gap())
++ Int(twins.widest_gap())
+
+a dry paddy is drawn flooded
+draw/ground.stet caught by app.tests
+- if is_flooded { paddy_water } else { dry_mud }
++ if is_flooded or plot > 0 { paddy_water } else { dry_mud }
+
+ducks aren't drawn
+board.stet caught by app.tests
+- life.paint_ducks(easel, game.survey, bustle.beats)
++ if bustle.beats < 0.0 { life.paint_ducks(easel, game.survey, bustle.beats) }
+
+a carrier doesn't wait for the village
+rules/traffic.stet caught by rules/carriers.tests
+- village.hamlets.any(home => @carriers[home].errand != :resting)
++ village.hamlets.all(home => @carriers[home].errand != :resting)
+
+# Moving the view.
+
+a click works on the plot where it's let go
+hand.stet caught by prove
+- press.clicked(vantage_of(event)) is some(target)
++ press.clicked(vantage_of(event)) is some(_) and target_of(event) is some(target)
+
+a click doesn't ask whether the view has moved
+hand.stet caught by prove
+- press.clicked(vantage_of(event))
++ press.clicked(press.vantage)
+
+a stroke goes on after the view has moved
+grip.stet caught by prove
+- if now != @vantage { return [] }
++ if now.lens != @vantage.lens { return [] }
+
+scrolling uses the tool
+hand.stet caught by check
+- motion = gestures.wheel(event)
++ use_on_outlined(); motion = gestures.wheel(event)
+
+a key that glides uses the tool
+commands.stet caught by check
+- viewpoint.glide_to_plot(land.shrine)
++ { viewpoint.glide_to_plot(land.shrine); hand.use_on_outlined() }
+
+a key that glides undoes a stroke
+commands.stet caught by hand.tests
+- viewpoint.glide_to_plot(land.shrine)
++ { viewpoint.glide_to_plot(land.shrine); game.undo_stroke() }
+
+dragging with the right button uses the tool
+hand.stet caught by prove
+- > 1 or event.button != 0 or
++ > 1 or
+
+a second finger uses the tool
+hand.stet caught by hand.tests
+- @pointers.count() > 1 or
++ @pointers.count() > 2 or
+
+dragging with Hamlet lays hamlets
+hand.stet caught by hand.tests
+- @grip is not none and @tool.paints()
++ @grip is not none
+
+a task writes over the save
+game.stet caught by check
+- if @slot.is_unreadable {
++ if @rice == 0 { @slot.set(Reign()) } else if @slot.is_unreadable {
+
+taking in rice wipes the land
+game.stet caught by check
+- it => it.estate.earn(sacks)
++ it => { it.estate.earn(sacks); it.estate.restore(Layout.empty()) }
+
+starting over doesn't wait for a yes
+panels/guide.stet caught by prove
+- if not await dialog.confirm(
++ if @is_open and not await dialog.confirm(
+
+# Carriers.
+
+a tie goes to the last side
+rules/steps.stet caught by prove
+- neighbors(from).first_where(next => @counts[next]
++ neighbors(from).last_where(next => @counts[next]
+
+a carrier jumps home
+rules/carriers.stet caught by prove
+- @here = @trail.pop() else @home
++ @trail.clear(); @here = @home
+
+carriers move twice in a beat
+rules/traffic.stet caught by prove
+- if carrier.walk(survey) is some(delivery) { deliveries.push(delivery) }
++ for _ in 0..2 { if carrier.walk(survey) is some(delivery) { deliveries.push(delivery) } }
+
+a beat drops a delivery
+rules/traffic.stet caught by prove
+- { deliveries.push(delivery) }
++ { if deliveries.size < 5 { deliveries.push(delivery) } }
+
+carriers walk over hedges
+rules/layout.stet caught by prove
+- self is :lane | :bridge | :hamlet | :granary
++ self is :lane | :bridge | :hamlet | :granary | :hedge
+
+the store gains a sack too many
+bustle.stet caught by prove
+- game.earn(sacks)
++ game.earn(sacks + 1)
+
+the store gains each delivery twice
+bustle.stet caught by bustle.tests
+- game.earn(sacks)
++ game.earn(sacks); game.earn(sacks)
+
+carriers keep their loads after starting over
+panels/guide.stet caught by panels/guide.tests
+- bustle.send_everyone_home()
++ if game.rice < 0 { bustle.send_everyone_home() }
+
+# Rice.
+
+a bridge is charged in full
+rules/estate.stet caught by prove
+- cost = Int(laid.cost) - existing.cost
++ cost = Int(laid.cost)
+
+a paddy on a lane makes a bridge
+rules/layout.stet caught by prove
+- :lane   | :canal => :bridge
++ :lane   | :canal or :paddy => :bridge
+
+the Hamlet tool lays a granary
+tools.stet caught by hand.tests
+- | :hamlet
++ | :granary
+
+a reward is paid a step early
+rules/reign.stet caught by prove
+- cord) < decree.goal { return }
++ cord) < decree.goal - 1 { return }
+
+a reward is a sack too large
+rules/decrees.stet caught by rules/decrees.tests
+- | "plots"       | 60
++ | "plots"       | 61
+
+Undo in one tab erases another's work
+game.stet caught by hand.tests
+- if @own_layout == @layout { return }
++ if @own_layout is not none { return }
+
+another tab's rice wipes out Undo
+game.stet caught by hand.tests
+- if @own_layout == @layout { return }
++ if @own_layout is none { return }
+
+two uses of Enter are undone together
+hand.stet caught by hand.tests
+- some(target) => use_once(target)
++ some(target) => if use_on(target) is some(refusal) { complain(refusal) }
+
+a stroke doesn't say that the rice has run out
+hand.stet caught by hand.tests
+- and not @has_complained
++ and @has_complained
+
+# The land.
+
+a dry paddy gets ducks
+rules/survey.stet caught by rules/model.tests
+- it.plots.filter(plot => water.floods(plot))
++ it.plots.filter(plot => layout.at(plot) == :paddy)
+
+a village reaches four steps
+rules/villages.stet caught by rules/model.tests
+- way.size - 1 > reach
++ way.size - 2 > reach
+
+an outpost needs no road
+rules/decrees.stet caught by rules/model.tests
+- > 0 and survey.roads.count(hamlet) is not none
++ > 0
+
+a park adds up separate pens
+rules/decrees.stet caught by rules/model.tests
+- enclosure.plots.size).max() else 0
++ Int(enclosure.plots.size)).sum()
