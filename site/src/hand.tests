@@ -1,5 +1,5 @@
 import test_tabs { css, wait }
-import ./player { Player }
+import ./player { Player, all_hedges }
 import ./rules/layout { Layout, Piece }
 
 with test_tabs
@@ -291,4 +291,30 @@ test "a press that began with Look doesn't become a use of another tool" {
   player.tab.press("8")
   player.tab.pointer_up()
   expect player.layout() == Layout.starter()
+}
+
+test "a double click near the rim clears nothing" {
+  player = Player()
+  player.load(all_hedges())
+  player.tab.set_frame_rate(20)
+  player.tab.click("Clear")
+  player.click(45)
+  wait(150ms)
+  player.click(45)
+  expect player.changes(all_hedges()) == []
+}
+
+test "a spot near the rim that glided once glides again, whatever has come under it" {
+  set_time_limit(2m)
+  var player = Player()
+  player.load(all_hedges())
+  player.click(126)
+  player.arrive(126)
+  player.tab.click("Clear")
+  for _ in 0..2 {
+    player.click_at(Point { x: -0.4437, y: -0.8556 })
+    wait(2s)
+  }
+
+  expect player.changes(all_hedges()) == []
 }

@@ -7,7 +7,8 @@ import ./plane/placing
 import ./plane/sight
 import ./rules/estate { Estate }
 import ./rules/land { Plot }
-import ./rules/layout { Layout, Piece }
+import ./rules/layout { Layout, Piece, is_spring }
+import ./rules/reign { Reign }
 
 // A tab, with a camera that's kept where the page's own should be.
 pub data Player { tab: BrowserTab, camera: Camera }
@@ -39,6 +40,12 @@ pub fn Player.point(self, seen: Point) {
 pub fn Player.hover(self, plot: Plot) { @point(@seen(plot)) }
 
 pub fn Player.click(self, plot: Plot) { @drag([plot]) }
+
+pub fn Player.click_at(self, seen: Point) {
+  @point(seen)
+  @tab.pointer_down()
+  @tab.pointer_up()
+}
 
 pub fn Player.drag(self, plots: [Plot]) {
   @hover(plots[0])
@@ -73,4 +80,22 @@ pub fn Player.layout(self) -> Layout {
 pub fn Player.pieces(self, plots: [Plot]) -> List<Piece> {
   layout = @layout()
   plots.map(plot => layout.at(plot))
+}
+
+// Saves a game on this land, as another tab would.
+pub fn Player.load(self, layout: Layout, is_heard: Bool = true) {
+  @tab.store(:local, "paddies", json.encode(Reign { estate: Estate(layout) }), is_heard: is_heard)
+}
+
+// Every plot has something to lose, so any use of Clear shows.
+pub fn all_hedges() -> Layout {
+  var layout = Layout.empty()
+  layout.put_all(:hedge, land.plots.filter(plot => not is_spring(plot)))
+  layout
+}
+
+// The plots on which the saved land differs from this.
+pub fn Player.changes(self, before: Layout) -> List<Plot> {
+  layout = @layout()
+  land.plots.filter(plot => layout.at(plot) != before.at(plot))
 }
