@@ -15,10 +15,16 @@ import ./viewpoint
 // A plot that's narrower than this many pixels is too small to aim at. A click glides to it.
 const least_target = 14.0
 
+// For this many milliseconds after a click has set the land gliding, nobody can have aimed again.
+const time_to_aim = 500.0
+
 pub var tool = Tool.look
 
 var pointers = gestures.Pointers.new()
 var grip: Grip? = none
+
+// When the latest click that glided was let go.
+var glided_at: F64? = none
 
 // A stroke says only once that the rice has run out.
 var has_complained = false
@@ -51,6 +57,14 @@ fn vantage_of(event: PointerEvent) -> Vantage {
   Vantage { camera: viewpoint.camera, lens: lens_of(event) }
 }
 
+fn is_near_rim(event: PointerEvent) -> Bool {
+  lens_of(event).tile_width(seen_at(event)) < least_target
+}
+
+fn follows_glide(event: PointerEvent) -> Bool {
+  @glided_at is some(time) and event.time_stamp - time < time_to_aim
+}
+
 // The plot under the pointer, if it's large enough to work on.
 fn target_of(event: PointerEvent) -> Plot? {
   found = try sight.plot_at(viewpoint.camera, seen_at(event))
@@ -64,6 +78,9 @@ pub fn press(event: PointerEvent) {
 
   // Look, the other buttons and a second finger are for moving the view, and never take a grip.
   claim if @tool == :look or event.button != 0 or @pointers.count() > 1 { @grip is none }
+
+  // Nor do the clicks of someone who's traveling, whatever has slid under the pointer.
+  claim if is_near_rim(event) or follows_glide(event) { @grip is none }
 
   @pointers.press(event)
   @grip = none
@@ -96,6 +113,7 @@ pub fn lift(event: PointerEvent) {
     if press.clicked(vantage_of(event)) is some(target) { use_once(target) }
   } else {
     viewpoint.glide_to_seen(seen_at(event))
+    @glided_at = event.time_stamp
   }
 }
 

@@ -318,3 +318,19 @@ test "a spot near the rim that glided once glides again, whatever has come under
 
   expect player.changes(all_hedges()) == []
 }
+
+test "quick clicks that glide in from the wilds clear nothing once they're over the land" {
+  set_time_limit(2m)
+  player = Player()
+  player.load(all_hedges())
+  for _ in 0..5 { player.tab.scroll_by(css("#land"), 0.0, -400.0) }
+  player.tab.click("Clear")
+  player.point(Point { y: -0.4 })
+  expect player.text("#place") == "Beyond the border"
+  for _ in 0..5 {
+    player.click_at(Point { y: -0.4 })
+    wait(400ms)
+  }
+
+  expect player.changes(all_hedges()) == [] and player.text("#place") != "Beyond the border"
+}
