@@ -12,7 +12,7 @@ import ./rules/land { Plot }
 import ./tools { Tool }
 import ./viewpoint
 
-// A plot that's narrower than this many pixels is too small to aim at. A click glides to it.
+// Near the rim, plots are narrower than this many pixels, and too small to aim at. A click glides.
 const least_target = 14.0
 
 // For this many milliseconds after a click has set the land gliding, nobody can have aimed again.
@@ -65,11 +65,9 @@ fn follows_glide(event: PointerEvent) -> Bool {
   @glided_at is some(time) and event.time_stamp - time < time_to_aim
 }
 
-// The plot under the pointer, if it's large enough to work on.
+// The plot under the pointer, if that's a place to work.
 fn target_of(event: PointerEvent) -> Plot? {
-  found = try sight.plot_at(viewpoint.camera, seen_at(event))
-  width = lens_of(event).tile_width(sight.frame_of(viewpoint.camera, found).center())
-  if width >= least_target { found } else { none }
+  if is_near_rim(event) { none } else { sight.plot_at(viewpoint.camera, seen_at(event)) }
 }
 
 // Nothing is laid yet, since a second finger may still turn this into a move of the view.
@@ -85,6 +83,7 @@ pub fn press(event: PointerEvent) {
   @pointers.press(event)
   @grip = none
   if @pointers.count() > 1 or event.button != 0 or @tool == :look { return }
+  if follows_glide(event) { return }
   pressed = target_of(event) else return
   viewpoint.stop_gliding()
   @grip = Grip(vantage_of(event), pressed)
