@@ -334,3 +334,10 @@ test "quick clicks that glide in from the wilds clear nothing once they're over 
 
   expect player.changes(all_hedges()) == [] and player.text("#place") != "Beyond the border"
 }
+
+test "a quick sweep with Clear takes the lane that it ends on, and not the one beside it" {
+  player = Player()
+  player.tab.click("Clear")
+  player.drag([179, 74])
+  expect player.changes(Layout.starter()) == [74]
+}
