@@ -1,6 +1,9 @@
+import random
 import test_tabs { css, wait }
+import ./plane/sight
 import ./player { Player, all_hedges }
-import ./rules/layout { Layout, Piece }
+import ./rules/land { Plot }
+import ./rules/layout { Layout, Piece, is_spring }
 
 with test_tabs
 
@@ -340,4 +343,35 @@ test "a quick sweep with Clear takes the lane that it ends on, and not the one b
   player.tab.click("Clear")
   player.drag([179, 74])
   expect player.changes(Layout.starter()) == [74]
+}
+
+test "a stroke works on the plots that the pointer crosses, however fast it goes" {
+  set_time_limit(3m)
+  player = Player()
+  player.load(all_hedges())
+  player.tab.click("Clear")
+  var luck = random.new(1)
+  for _ in 0..12 {
+    from = Point.polar(0.6 + 0.35 * luck.float(), 6.3 * luck.float())
+    to = Point.polar(0.6 + 0.35 * luck.float(), 6.3 * luck.float())
+    if sight.plot_at(player.camera, from) is none { continue }
+    player.point(from)
+    player.tab.pointer_down()
+    player.point(to)
+    player.tab.pointer_up()
+    cleared = player.changes(all_hedges())
+
+    // Three tracks side by side allow for a pixel's doubt at a side or a corner.
+    aside = Point { x: from.y - to.y, y: to.x - from.x }.limited_to(0.005)
+    tracks = [Point {}, aside, -aside].map(shift => plots_crossed(player, from + shift, to + shift))
+    expect cleared.filter(plot => not tracks.any(track => track.has(plot))) == []
+    expect tracks[0].filter(plot => tracks.all(it => it.has(plot)) and not cleared.has(plot)) == []
+    player.tab.click("Undo")
+  }
+}
+
+fn plots_crossed(player: Player, from: Point, to: Point) -> List<Plot> {
+  spots = List.filled_by(2001, at => from + (to - from) * (F64(at) / 2000.0))
+  found = Set.of(spots.filter_map(seen => sight.plot_at(player.camera, seen)))
+  land.plots.filter(plot => found.has(plot) and not is_spring(plot))
 }
