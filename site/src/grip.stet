@@ -42,7 +42,7 @@ pub fn Grip.drag_to(edit self, now: Vantage, target: Plot?) -> List<Plot> {
   plots_between(replace(edit @last, target), target)
 }
 
-// A quick drag skips plots, so a stroke is filled in along the shortest way.
+// A pointer can slip over a corner, so a stroke is joined up the shorter way round it.
 fn plots_between(from: Plot?, to: Plot?) -> List<Plot> {
   match (from, to) {
     (some(start), some(end)) => steps.overland_to(end).way(start) else []

@@ -57,17 +57,29 @@ fn vantage_of(event: PointerEvent) -> Vantage {
   Vantage { camera: viewpoint.camera, lens: lens_of(event) }
 }
 
-fn is_near_rim(event: PointerEvent) -> Bool {
-  lens_of(event).tile_width(seen_at(event)) < least_target
-}
+fn is_near_rim(lens: Lens, seen: Point) -> Bool { lens.tile_width(seen) < least_target }
 
 fn follows_glide(event: PointerEvent) -> Bool {
   @glided_at is some(time) and event.time_stamp - time < time_to_aim
 }
 
-// The plot under the pointer, if that's a place to work.
-fn target_of(event: PointerEvent) -> Plot? {
-  if is_near_rim(event) { none } else { sight.plot_at(viewpoint.camera, seen_at(event)) }
+// The plot at a point of the disk, if that's a place to work.
+fn target_at(lens: Lens, seen: Point) -> Plot? {
+  if is_near_rim(lens, seen) { none } else { sight.plot_at(viewpoint.camera, seen) }
+}
+
+// What the pointer passed over, in turn. A quick move is retraced a pixel at a time, since the
+// fewest steps between its ends may lie far from where it went.
+fn targets_along(motion: Motion, lens: Lens) -> List<Plot?> {
+  pixels = motion.dx.hypot(motion.dy).ceil().to_int_clamped(low: 1)
+  var targets = List<Plot?>()
+  for left in reverse 0..pixels {
+    back = F64(left) / F64(pixels)
+    target = target_at(lens, lens.to_disk(motion.x - motion.dx * back, motion.y - motion.dy * back))
+    if targets.last() != some(target) { targets.push(target) }
+  }
+
+  targets
 }
 
 // Nothing is laid yet, since a second finger may still turn this into a move of the view.
@@ -78,13 +90,13 @@ pub fn press(event: PointerEvent) {
   claim if @tool == :look or event.button != 0 or @pointers.count() > 1 { @grip is none }
 
   // Nor do the clicks of someone who's traveling, whatever has slid under the pointer.
-  claim if is_near_rim(event) or follows_glide(event) { @grip is none }
+  claim if is_near_rim(lens_of(event), seen_at(event)) or follows_glide(event) { @grip is none }
 
   @pointers.press(event)
   @grip = none
   if @pointers.count() > 1 or event.button != 0 or @tool == :look { return }
   if follows_glide(event) { return }
-  pressed = target_of(event) else return
+  pressed = target_at(lens_of(event), seen_at(event)) else return
   viewpoint.stop_gliding()
   @grip = Grip(vantage_of(event), pressed)
   @has_complained = false
@@ -97,7 +109,7 @@ pub fn move(event: PointerEvent) {
   @hovered = if event.touch { none } else { seen_at(event) }
   motion = @pointers.move(event) else return
   if @grip is not none and @tool.paints() {
-    extend_stroke(event)
+    for target in targets_along(motion, lens_of(event)) { extend_stroke(event, target) }
   } else {
     pan(motion, lens_of(event))
   }
@@ -143,9 +155,9 @@ fn pan(motion: Motion, lens: Lens) {
   viewpoint.drag(from, lens.to_disk(motion.x, motion.y))
 }
 
-fn extend_stroke(event: PointerEvent) {
+fn extend_stroke(event: PointerEvent, target: Plot?) {
   var held = copy @grip else return
-  for along in held.drag_to(vantage_of(event), target_of(event)) {
+  for along in held.drag_to(vantage_of(event), target) {
     if use_on(along) is some(:too_poor(cost)) and not @has_complained {
       complain(:too_poor(cost))
       @has_complained = true

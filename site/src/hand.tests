@@ -64,21 +64,21 @@ test "a drag lays an unbroken lane round what's in the way, and is undone in one
   player.tab.press("4")
   player.drag([21, 6, 10, 30])
   expect player.pieces([21, 6, 10, 30]) == [:lane, :hamlet, :hamlet, :lane]
-  player.drag([14, 16])
-  expect player.pieces([14, 4, 16]) == [:lane, :lane, :lane] and player.text("#rice") == "25"
+  player.drag([15, 16])
+  expect player.pieces([15, 4, 16]) == [:lane, :lane, :lane] and player.text("#rice") == "25"
   player.tab.click("Undo")
-  expect player.pieces([21, 14, 4, 16]) == [:lane, :meadow, :meadow, :meadow]
+  expect player.pieces([21, 15, 4, 16]) == [:lane, :meadow, :meadow, :meadow]
   player.tab.press("ctrl+z")
   expect player.layout() == Layout.starter() and player.tab.is_disabled("Undo")
   player.tab.click("Redo")
   expect player.pieces([21, 30, 4]) == [:lane, :lane, :meadow] and player.text("#rice") == "28"
 }
 
-test "a stroke that's flung to the rim lays just its first plot" {
+test "a stroke that's flung to the rim stops where the plots get too small" {
   player = Player()
   player.tab.click("Lane")
   player.drag([4, 38])
-  expect player.pieces([4, 14, 38]) == [:lane, :meadow, :meadow]
+  expect player.pieces([4, 14, 38]) == [:lane, :lane, :meadow]
 }
 
 test "each refusal is explained, and costs nothing" {
