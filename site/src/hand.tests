@@ -375,3 +375,29 @@ fn plots_crossed(player: Player, from: Point, to: Point) -> List<Plot> {
   found = Set.of(spots.filter_map(seen => sight.plot_at(player.camera, seen)))
   land.plots.filter(plot => found.has(plot) and not is_spring(plot))
 }
+
+test "paging down with Clear held clears nothing that slides under the mouse" {
+  player = Player()
+  player.tab.resize(640, 900)
+  player.tab.click("Clear")
+  player.tab.point_at(css("#land"), 290.0, 100.0)
+  player.tab.pointer_down()
+  player.tab.press("pagedown")
+  wait(1s)
+
+  // The page has scrolled by 363 pixels, so the mouse itself moves only ten.
+  player.tab.point_at(css("#land"), 280.0, 463.0)
+  player.tab.pointer_up()
+  expect player.changes(Layout.starter()) == []
+}
+
+test "a stroke doesn't go on behind the guide" {
+  player = Player()
+  player.tab.click("Clear")
+  player.hover(4)
+  player.tab.pointer_down()
+  player.tab.press("?")
+  player.tab.point_at(css("dialog.guide"), 100.0, 100.0)
+  player.tab.pointer_up()
+  expect player.changes(Layout.starter()) == []
+}
