@@ -401,3 +401,43 @@ test "a stroke doesn't go on behind the guide" {
   player.tab.pointer_up()
   expect player.changes(Layout.starter()) == []
 }
+
+type Interruption = wheel | arrow | glide | page_down | resize | guide | other_tool
+
+test "once anything has moved or hidden the land, a press does nothing more, even if it's put back" {
+  set_time_limit(3m)
+  interruption = each(Interruption.all)
+  player = Player()
+  player.load(all_hedges())
+  player.tab.resize(640, 900)
+  player.tab.click("Clear")
+  player.hover(6)
+  player.tab.pointer_down()
+  player.hover(10)
+  interrupt(player, interruption)
+  player.hover(2)
+  player.tab.pointer_up()
+  expect player.changes(all_hedges()) == [6, 10]
+}
+
+fn interrupt(player: Player, interruption: Interruption) {
+  match interruption {
+    :wheel => player.tab.scroll_by(css("#land"), 0.0, 50.0)
+    :arrow => player.tab.press("up")
+    :glide => player.tab.press("h")
+    :page_down => {
+      player.tab.press("pagedown")
+      wait(1s)
+      player.hover(0)
+      player.tab.press("pageup")
+      wait(1s)
+    }
+    :resize => {
+      player.tab.resize(600, 900)
+      player.hover(0)
+      player.tab.resize(640, 900)
+    }
+    :guide => for key in ["?", "escape"] { player.tab.press(key) }
+    :other_tool => for key in ["7", "8"] { player.tab.press(key) }
+  }
+}
