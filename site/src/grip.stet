@@ -2,21 +2,22 @@
 // since any move of the view slides plots under the pointer that the player never aimed at.
 import ./draw/brush { Lens }
 import ./plane/camera { Camera }
+import ./plane/disk { Point }
 import ./rules/land { Plot }
 import ./rules/steps
 
-// All that decides which plot is at which pixel.
-pub data Vantage { camera: Camera, lens: Lens }
+// All that decides which plot is at which pixel of the window.
+pub data Vantage { camera: Camera, lens: Lens, top_left: Point }
 
-// `last` is the plot that the pointer was on, or none while it's off the workable land.
 pub type Grip {
-  pub readonly vantage: Vantage,
+  pub readonly vantage: Vantage?,  // This is none once the view has been seen to move.
   pub readonly pressed: Plot,
-  pub readonly last: Plot?,
+  pub readonly last: Plot?,  // Where the pointer was, or none while it's off the workable land.
 }
 
 pub fn Grip.new(take vantage: Vantage, pressed: Plot) -> Grip {
-  claim identical(result.vantage, vantage) and result.pressed == pressed and result.last == pressed
+  claim identical(result.vantage, some(vantage))
+  claim result.pressed == pressed and result.last == pressed
 
   Grip { vantage, pressed, last: pressed }
 }
@@ -30,15 +31,25 @@ pub fn Grip.clicked(self, now: Vantage) -> Plot? {
 
 // The plots to work on when the pointer is dragged to `target`.
 pub fn Grip.drag_to(edit self, now: Vantage, target: Plot?) -> List<Plot> {
-  claim if now != @vantage { result.is_empty() }
-  claim identical(@vantage, old @vantage) and @pressed == old @pressed
+  // A stroke ends for good when the view moves, even if that's put back.
+  claim if now == old @vantage {
+    identical(@vantage, old @vantage)
+  } else {
+    result.is_empty() and @vantage is none
+  }
+
+  claim @pressed == old @pressed
 
   // Nothing is worked on but the two ends, and an unbroken line between them.
   claim if result.first() is some(first) { first == (old @last else target) }
   claim if result.last() is some(last) { last == (target else old @last) }
   claim every i in 1..result.size { land.neighbors(result[i - 1]).has(result[i]) }
 
-  if now != @vantage { return [] }
+  if now != @vantage {
+    @vantage = none
+    return []
+  }
+
   plots_between(replace(edit @last, target), target)
 }
 

@@ -45,8 +45,11 @@ pub live plot = land.plot_at(@tile.stance.tile)
 pub fn choose(chosen: Tool) {
   @tool = chosen
   measuring.pull_up()
-  @grip = none
+  let_go()
 }
+
+// The press that's under way, if there is one, does nothing more with the tool.
+pub fn let_go() { @grip = none }
 
 fn lens_of(event: PointerEvent) -> Lens { Lens { radius: event.width / 2.0 } }
 fn seen_at(event: PointerEvent) -> Point { lens_of(event).to_disk(event.x, event.y) }
@@ -54,7 +57,8 @@ fn seen_at(event: PointerEvent) -> Point { lens_of(event).to_disk(event.x, event
 fn vantage_of(event: PointerEvent) -> Vantage {
   claim identical(result.camera, viewpoint.camera) and identical(result.lens, lens_of(event))
 
-  Vantage { camera: viewpoint.camera, lens: lens_of(event) }
+  top_left = Point { x: (event.client_x - event.x).round(), y: (event.client_y - event.y).round() }
+  Vantage { camera: viewpoint.camera, lens: lens_of(event), top_left }
 }
 
 fn is_near_rim(lens: Lens, seen: Point) -> Bool { lens.tile_width(seen) < least_target }

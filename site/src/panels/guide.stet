@@ -10,7 +10,10 @@ import ../viewpoint
 
 pub var is_open = false
 
-pub fn open() { @is_open = true }
+pub fn open() {
+  hand.let_go()
+  @is_open = true
+}
 
 action start_over() {
   skip if running
