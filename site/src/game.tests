@@ -20,3 +20,16 @@ test "Undo in a tab that slept doesn't erase what another built meanwhile" {
   player.tab.press("ctrl+z")
   expect player.pieces([4, 21]) == [:hedge, :granary]
 }
+
+test "no keys in a tab that slept take away what another built" {
+  set_time_limit(2m)
+  keys = each(["ctrl+z"], ["ctrl+shift+z"], ["7", "enter", "ctrl+z"], ["8", "enter", "ctrl+z"])
+  player = Player()
+  player.tab.click("Hedge")
+  for plot in [14, 4] { player.click(plot) }
+  player.tab.press("ctrl+z")
+  build_unheard(player, 21)
+  player.hover(if keys[0] == "8" { 14 } else { 15 })
+  for key in keys { player.tab.press(key) }
+  expect player.pieces([21, 14, 4, 15]) == [:granary, :hedge, :meadow, :meadow]
+}
