@@ -45,14 +45,14 @@ task warn_if_unreadable {
 pub fn begin_stroke() { @is_mid_stroke = false }
 
 pub fn lay(plot: Plot, piece: Piece) -> Refusal? {
-  before = copy @layout
+  before = saved_layout()
   refusal = @slot.change(it => it.estate.lay(plot, piece))
   remember(before)
   refusal
 }
 
 pub fn clear(plot: Plot) {
-  before = copy @layout
+  before = saved_layout()
   @slot.change(it => it.estate.clear(plot))
   remember(before)
 }
@@ -66,6 +66,12 @@ pub fn start_over() {
   @history.clear()
 }
 
+// A tab that slept may have missed another's saves. Hearing of them clears a stale history.
+fn saved_layout() -> Layout {
+  @slot.read_again()
+  @layout
+}
+
 fn remember(take before: Layout) {
   if before == @layout { return }
   if not @is_mid_stroke { @history.record(before) }
@@ -74,12 +80,12 @@ fn remember(take before: Layout) {
 }
 
 pub fn undo_stroke() {
-  var wanted = copy @layout
+  var wanted = saved_layout()
   if @history.undo(edit wanted) { restore(wanted) }
 }
 
 pub fn redo_stroke() {
-  var wanted = copy @layout
+  var wanted = saved_layout()
   if @history.redo(edit wanted) { restore(wanted) }
 }
 

@@ -1,4 +1,4 @@
-import test_tabs
+import test_tabs { wait }
 import ./player { Player }
 
 with test_tabs
@@ -32,4 +32,17 @@ test "no keys in a tab that slept take away what another built" {
   player.hover(if keys[0] == "8" { 14 } else { 15 })
   for key in keys { player.tab.press(key) }
   expect player.pieces([21, 14, 4, 15]) == [:granary, :hedge, :meadow, :meadow]
+}
+
+test "Undo spares the work of another tab, even if rice has come in since it was missed" {
+  set_time_limit(2m)
+  player = Player()
+  player.tab.click("Hedge")
+  player.click(4)
+  build_unheard(player, 21)
+  player.tab.press("p")
+  wait(4500ms)
+  expect player.text("#rice") == "34"
+  player.tab.press("ctrl+z")
+  expect player.pieces([4, 21]) == [:hedge, :granary]
 }
