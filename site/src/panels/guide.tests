@@ -49,6 +49,22 @@ test "a load from the old game isn't delivered after starting over" {
   expect player.text("#rice") == "34"
 }
 
+fn erase_game(player: Player) {
+  for label in ["How to play", "Start over", "Erase and start over"] { player.tab.click(label) }
+}
+
+test "a load from the old game isn't delivered after starting over in another tab" {
+  set_time_limit(2m)
+  (first, second) = (Player(), Player())
+  first.tab.press("p")
+  wait(10500ms)
+  first.tab.hide()
+  erase_game(second)
+  first.tab.show()
+  wait(2s)
+  expect first.text("#rice") == "30"
+}
+
 test "far from home, a sign on the rim points to the shrine" {
   player = Player()
   for _ in 0..4 { player.tab.scroll_by(css("#land"), 0.0, -170.0) }
