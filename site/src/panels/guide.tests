@@ -65,6 +65,24 @@ test "a load from the old game isn't delivered after starting over in another ta
   expect first.text("#rice") == "30"
 }
 
+test "in whichever tab it's asked for, a new game keeps nothing of the old, and runs as the first did" {
+  set_time_limit(3m)
+  (first, second) = (Player(), Player())
+  first.tab.click("Hedge")
+  first.click(4)
+  first.tab.click("Undo")
+  first.tab.press("p")
+  wait(each(3500ms, 10500ms))
+  first.tab.press("p")
+  erase_game(if each(true, false) { first } else { second })
+  expect first.tab.is_disabled("Undo") and first.tab.is_disabled("Redo")
+  first.tab.click("Resume")
+  wait(2s)
+  expect first.text("#rice") == "30"
+  wait(2s)
+  expect first.text("#rice") == "34" and first.layout() == Layout.starter()
+}
+
 test "far from home, a sign on the rim points to the shrine" {
   player = Player()
   for _ in 0..4 { player.tab.scroll_by(css("#land"), 0.0, -170.0) }
