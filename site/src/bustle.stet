@@ -18,7 +18,9 @@ pub live sacks_a_minute = carriers.sacks_a_minute(game.survey)
 
 pub fn toggle_pause() { @is_paused = not @is_paused }
 
-pub fn send_everyone_home() {
+task send_everyone_home {
+  restart on game.era
+
   @traffic = Traffic()
   @deliveries = []
 }

@@ -17,6 +17,7 @@ pub live layout = @slot.value.estate.layout
 pub live rice = @slot.value.estate.rice()
 pub live fulfilled = @slot.value.fulfilled
 pub live decree = @slot.value.decree()
+pub live era = @slot.value.era
 pub live survey = Survey(@layout)
 pub live twin_lanes = twins.find(@survey)
 
@@ -57,12 +58,21 @@ pub fn clear(plot: Plot) {
   remember(before)
 }
 
-pub fn earn(sacks: Size) { @slot.change(it => it.estate.earn(sacks)) }
+// A tab that slept may not have heard that its game is over.
+pub fn earn(sacks: Size) {
+  grown_in = @era
+  @slot.change(it => if it.era == grown_in { it.estate.earn(sacks) })
+}
 
 pub fn take_reward(asked: Decree, cord: Cord?) { @slot.change(it => it.take_reward(asked, cord)) }
 
 pub fn start_over() {
-  @slot.set(Reign())
+  @slot.change(it => it = Reign { ..Reign(), era: it.era + 1 })
+}
+
+task forget_old_game {
+  restart on @era
+
   @history.clear()
 }
 

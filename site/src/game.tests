@@ -1,3 +1,4 @@
+import json
 import test_tabs { wait }
 import ./player { Player }
 
@@ -45,4 +46,16 @@ test "Undo spares the work of another tab, even if rice has come in since it was
   expect player.text("#rice") == "34"
   player.tab.press("ctrl+z")
   expect player.pieces([4, 21]) == [:hedge, :granary]
+}
+
+test "a tab that slept through a start over brings no old rice to the new game" {
+  set_time_limit(2m)
+  player = Player()
+  player.tab.press("p")
+  wait(3500ms)
+  player.tab.store(:local, "paddies", json.encode(Reign { ..Reign(), era: 1 }), is_heard: false)
+  wait(2s)
+  expect player.text("#rice") == "30"
+  wait(3s)
+  expect player.text("#rice") == "34"
 }

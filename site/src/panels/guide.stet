@@ -1,7 +1,6 @@
 // How to play, what the decrees have shown so far, and the way to start over.
 import widgets/dialog
 import widgets/shortcuts
-import ../bustle
 import ../commands
 import ../game
 import ../hand
@@ -29,7 +28,6 @@ action start_over() {
   }
 
   game.start_over()
-  bustle.send_everyone_home()
   viewpoint.reset()
   hand.choose(:look)
   @is_open = false

@@ -6,8 +6,9 @@ import ./estate { Estate }
 import ./layout { Layout }
 import ./survey { Survey }
 
-// `fulfilled` counts the decrees whose rewards have been taken.
-pub data Reign { estate: Estate, fulfilled: Size = 0 }
+// `fulfilled` counts the decrees whose rewards have been taken. `era` counts the times that the
+// player has started over, which is how every tab can tell a new game from a change to the old.
+pub data Reign { estate: Estate, fulfilled: Size = 0, era: Size = 0 }
 pub Reign is Json
 
 pub fn Reign.new() -> Reign { Reign { estate: Estate(Layout.starter()) } }
