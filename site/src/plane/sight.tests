@@ -22,3 +22,22 @@ test "nothing is seen at the rim or outside it" {
   expect tile_at(opening_camera(), Point { x: 1.0 }) is none
   expect tile_at(opening_camera(), Point { x: 3.0, y: -2.0 }) is none
 }
+
+const arrows: List<Point> = [
+  Point { y: 1.0 },
+  Point { x: 1.0 },
+  Point { y: -1.0 },
+  Point { x: -1.0 },
+]
+
+fn centered_on(take camera: Camera, ground: Point) -> Camera {
+  camera.glide_to(ground)
+  camera.finish_glide()
+  camera
+}
+
+test "from the shrine, each of its four neighbors has an arrow" {
+  camera = centered_on(opening_camera(), Point {})
+  reached = arrows.filter_map(arrow => land.plot_at(tile_toward(camera, arrow).stance.tile))
+  expect reached.sorted() == [1, 2, 3, 4]
+}
