@@ -41,3 +41,32 @@ test "from the shrine, each of its four neighbors has an arrow" {
   reached = arrows.filter_map(arrow => land.plot_at(tile_toward(camera, arrow).stance.tile))
   expect reached.sorted() == [1, 2, 3, 4]
 }
+
+type Move = arrow(u8) | drag(i8, i8) | home
+
+test "from any view, the four arrows cross the four sides, and the opposite arrow comes back" (
+  moves: List<Move>,
+) {
+  // Six moves stay short of the limit of the view, where a step can't be taken.
+  var camera = opening_camera()
+  for move in moves[..min(moves.size, 6)] {
+    match move {
+      :arrow(at) => camera = stepped(camera, arrows[at % 4])
+      :drag(x, y) => camera.drag(Point {}, Point { x: F64(x), y: F64(y) } / 300.0)
+      :home => camera = centered_on(camera, Point {})
+    }
+  }
+
+  middle = middle_tile(camera)
+  reached = arrows.map(arrow => tile_toward(camera, arrow).stance.tile)
+  for side in tiling.Side.all { expect reached.has(middle.across(side).stance.tile) }
+
+  centered = centered_on(camera, middle.frame.center())
+  for arrow in arrows {
+    expect tile_toward(stepped(centered, arrow), -arrow).stance.tile == middle.stance.tile
+  }
+}
+
+fn stepped(camera: Camera, arrow: Point) -> Camera {
+  centered_on(camera, tile_toward(camera, arrow).frame.center())
+}
