@@ -28,14 +28,19 @@ pub fn plot_at(camera: Camera, seen: Point) -> Plot? {
 
 pub fn middle_tile(camera: Camera) -> Placed { placing.locate(camera.center()) }
 
-// The middle tile's neighbor that's most nearly in this direction on the screen.
+// The middle tile's neighbor that's most nearly in this direction on the screen. It's judged from
+// that tile's center, where the four lie at right angles, so that each has an arrow of its own.
 pub fn tile_toward(camera: Camera, direction: Point) -> Placed {
   middle = middle_tile(camera)
+  to_center = Isometry.shift(camera.motion.apply(middle.frame.center())).inverse()
+
+  // The neighbors are often just on the diagonals. A slight turn settles all four ties one way.
+  wanted = Isometry.turn(0.01).apply(direction)
   var best = middle, best_match = -1.0
   for side in Side.all {
     next = middle.across(side)
-    seen = camera.motion.apply(next.frame.center())
-    agreement = (seen.x * direction.x + seen.y * direction.y) / seen.length()
+    seen = to_center.apply(camera.motion.apply(next.frame.center()))
+    agreement = seen.x * wanted.x + seen.y * wanted.y
     if agreement > best_match { (best, best_match) = (next, agreement) }
   }
 
