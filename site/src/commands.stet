@@ -35,7 +35,16 @@ pub live all = @general + @tool_commands
 var listener = shortcuts.Listener()
 
 pub fn hear(event: KeyEvent) {
-  if @listener.press(event, @all) is some(chosen) { run(chosen) }
+  chosen = @listener.press(event, @all) else return
+  if leads_to_enter(chosen) { Window.focus("land") }
+  run(chosen)
+}
+
+// After these keys, Enter is meant for the land, and not for a button that was used earlier.
+table leads_to_enter(chosen: Action) -> Bool {
+  :choose(:look)                        => false
+  :choose(_) or :step(_, _) or :go_home => true
+  else                                  => false
 }
 
 pub fn run(chosen: Action) {
@@ -44,7 +53,6 @@ pub fn run(chosen: Action) {
   match chosen {
     :step(x, y) => {
       hand.leave()
-      Window.focus("land")
       viewpoint.step(Point { x: F64(x), y: F64(y) })
     }
     :go_home => viewpoint.glide_to_plot(land.shrine)
