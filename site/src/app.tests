@@ -122,3 +122,9 @@ fn has_ducks(player: Player, plot: Plot) -> Bool {
 
   false
 }
+
+test "a disk that opens 300 pixels wide is drawn true" {
+  player = Player(width: 336, height: 700)
+  expect player.tab.bounding_box(css("#land")).width == 300.0
+  expect player.color(20) == lane_color and player.color(3) == water_color
+}

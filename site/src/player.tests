@@ -1,6 +1,6 @@
 // Helpers that play the page as a person would.
 import json
-import test_tabs { BrowserTab, css, open_tab, wait }
+import test_tabs { BrowserTab, css, open_blank_tab, wait }
 import ./plane/camera { Camera }
 import ./plane/disk { Point }
 import ./plane/placing
@@ -14,8 +14,10 @@ import ./rules/reign { Reign }
 pub data Player { tab: BrowserTab, camera: Camera }
 
 // The game starts paused, so that the rice only changes when a test means it to.
-pub fn Player.new() -> Player {
-  tab = open_tab("/")
+pub fn Player.new(width: Int = 1280, height: Int = 800, pixel_ratio: F64 = 1.0) -> Player {
+  tab = open_blank_tab()
+  tab.resize(width, height, pixel_ratio: pixel_ratio)
+  tab.visit("/")
   tab.press("p")
   tab.set_frame_rate(5)
   wait(200ms)
