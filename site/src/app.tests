@@ -128,3 +128,20 @@ test "a disk that opens 300 pixels wide is drawn true" {
   expect player.tab.bounding_box(css("#land")).width == 300.0
   expect player.color(20) == lane_color and player.color(3) == water_color
 }
+
+test "both canvases match the disk pixel for pixel, on any screen and after it's turned" {
+  set_time_limit(2m)
+  (width, height, ratio) = each((336, 700, 1.0), (236, 700, 1.5), (390, 844, 3.0), (1280, 800, 1.0))
+  player = Player(width: width, height: height, pixel_ratio: ratio)
+  for _ in 0..2 {
+    pixels = (player.tab.bounding_box(css("#land")).width * ratio).to_fixed(0)
+    for canvas in [css("#landscape"), css("#life")] {
+      // These are a canvas's sizes until it's given others.
+      expect (player.tab.attribute(canvas, "width") else "300") == pixels
+      expect (player.tab.attribute(canvas, "height") else "150") == pixels
+    }
+
+    player.tab.resize(height, width, pixel_ratio: ratio)
+    wait(400ms)
+  }
+}
