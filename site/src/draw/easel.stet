@@ -15,7 +15,7 @@ pub fn Easel.on(canvas: HTMLCanvasElement, camera: Camera, sprites: Sprites) -> 
   width = F64(canvas.client_width)
   pixels = (width * window.device_pixel_ratio).round().to_int_clamped()
   if pixels == 0 { return none }
-  if canvas.width != pixels {
+  if canvas.width != pixels or canvas.height != pixels {
     canvas.width = pixels
     canvas.height = pixels
   }
