@@ -1,0 +1,27 @@
+import test_tabs { css }
+import ../player { Player }
+import ../rules/layout { Layout }
+
+with test_tabs
+
+// A hamlet with rice to spare, inside a wall, has the longest report.
+fn at_longest_report(width: Int, height: Int) -> Player {
+  player = Player(width: width, height: height)
+  var layout = Layout.starter()
+  layout.put_all(:paddy, [4, 7, 9])
+  layout.put_all(:hedge, land.plots.filter(plot => land.ring(plot) == land.radius))
+  player.load(layout)
+  player.hover(6)
+  player
+}
+
+fn bottom_of(player: Player, selector: Str) -> F64 {
+  box = player.tab.bounding_box(css(selector))
+  box.y + box.height
+}
+
+test "a long report isn't hidden by the next panel on a laptop" {
+  player = at_longest_report(1366, 680)
+  expect player.tab.has_text(css("#report"), "A wall of")
+  expect bottom_of(player, "#report") <= bottom_of(player, ".inspector")
+}
