@@ -25,3 +25,18 @@ test "a long report isn't hidden by the next panel on a laptop" {
   expect player.tab.has_text(css("#report"), "A wall of")
   expect bottom_of(player, "#report") <= bottom_of(player, ".inspector")
 }
+
+test "on any screen, each panel holds all its words" {
+  set_time_limit(2m)
+  player = at_longest_report(1280, 800)
+  for (width, height) in [
+    (1280, 800), (1366, 560), (1024, 700), (820, 1180), (844, 390), (360, 740),
+  ] {
+    player.tab.resize(width, height)
+    player.hover(6)
+    for number in 1..=player.tab.count(css(".sheet")) {
+      sheet = ".sheet:nth-of-type({number})"
+      expect bottom_of(player, "{sheet} > :last-child") <= bottom_of(player, sheet)
+    }
+  }
+}
