@@ -72,12 +72,13 @@ h1 { font-size: 1.6rem; line-height: 1.05 }
   grid-area: side;
   display: flex;
   flex-direction: column;
-  gap: 0.75rem;
+  gap: 0.55rem;
   overflow-y: auto;
 }
 
 .sheet {
   display: grid;
+  flex: none;
   gap: 0.4rem;
   padding: 0.75rem 0.9rem;
   border: 1px solid var(--rule);
@@ -97,7 +98,7 @@ h1 { font-size: 1.6rem; line-height: 1.05 }
 }
 
 /* The words change as the mouse moves, and what's below them shouldn't jump. */
-.inspector { min-height: 7.2rem; align-content: start }
+.inspector { min-height: 7.7rem; align-content: start }
 
 /* A tablet, or a small window, has the tools under the disk. */
 @media (width < 66rem) {
