@@ -441,3 +441,14 @@ fn interrupt(player: Player, interruption: Interruption) {
     :other_tool => for key in ["7", "8"] { player.tab.press(key) }
   }
 }
+
+test "the tool works again half a second after a click that glided" {
+  (pause, cleared) = each((450ms, 0), (550ms, 1))
+  player = Player()
+  player.load(all_hedges())
+  player.tab.click("Clear")
+  player.click(45)
+  wait(pause)
+  player.click_at(Point {})
+  expect player.changes(all_hedges()).size == cleared
+}
