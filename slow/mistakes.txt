@@ -43,17 +43,17 @@ rules/traffic.stet caught by rules/carriers.tests
 a click works on the plot where it's let go
 hand.stet caught by prove
 - press.clicked(vantage_of(event)) is some(target)
-+ press.clicked(vantage_of(event)) is some(_) and target_of(event) is some(target)
++ press.clicked(vantage_of(event)) is some(_) and target_at(lens_of(event), seen_at(event)) is some(target)
 
 a click doesn't ask whether the view has moved
 hand.stet caught by prove
 - press.clicked(vantage_of(event))
-+ press.clicked(press.vantage)
++ press.clicked(press.vantage else vantage_of(event))
 
 a stroke goes on after the view has moved
 grip.stet caught by prove
-- if now != @vantage { return [] }
-+ if now.lens != @vantage.lens { return [] }
+- if now != @vantage {
++ if now.lens != @vantage?.lens {
 
 scrolling uses the tool
 hand.stet caught by check
@@ -92,13 +92,33 @@ game.stet caught by check
 
 taking in rice wipes the land
 game.stet caught by check
-- it => it.estate.earn(sacks)
-+ it => { it.estate.earn(sacks); it.estate.restore(Layout.empty()) }
+- { it.estate.earn(sacks) }
++ { it.estate.earn(sacks); it.estate.restore(Layout.empty()) }
 
 starting over doesn't wait for a yes
 panels/guide.stet caught by prove
 - if not await dialog.confirm(
 + if @is_open and not await dialog.confirm(
+
+a click that glides isn't remembered
+hand.stet caught by hand.tests
+- @glided_at = event.time_stamp
++ @glided_at = none
+
+a quick stroke jumps to its end
+hand.stet caught by hand.tests
+- in reverse 0..pixels
++ in reverse 0..1
+
+a grip isn't told that the page has scrolled
+hand.stet caught by hand.tests
+- (event.client_y - event.y).round()
++ 0.0
+
+Enter works on the middle plot, though another is outlined
+hand.stet caught by hand.tests
+- (@hovered_tile else viewpoint.destination()).stance
++ viewpoint.destination().stance
 
 # Carriers.
 
@@ -138,9 +158,9 @@ bustle.stet caught by bustle.tests
 + game.earn(sacks); game.earn(sacks)
 
 carriers keep their loads after starting over
-panels/guide.stet caught by panels/guide.tests
-- bustle.send_everyone_home()
-+ if game.rice < 0 { bustle.send_everyone_home() }
+bustle.stet caught by panels/guide.tests
+- restart on game.era
++ restart on game.fulfilled
 
 # Rice.
 
@@ -173,6 +193,11 @@ Undo in one tab erases another's work
 game.stet caught by hand.tests
 - if @own_layout == @layout { return }
 + if @own_layout is not none { return }
+
+Undo in a tab that slept erases another's work
+game.stet caught by game.tests
+- @slot.read_again()
++ if @rice < 0 { @slot.read_again() }
 
 another tab's rice wipes out Undo
 game.stet caught by hand.tests
