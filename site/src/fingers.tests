@@ -1,7 +1,11 @@
+import json
+import random
 import test_tabs { css, wait }
+import ./plane/disk { Point }
 import ./player { Player }
 import ./rules/land { Plot }
 import ./rules/layout { Layout }
+import ./rules/reign { Reign }
 
 with test_tabs
 
@@ -78,4 +82,134 @@ test "one finger lays as it goes, and the next touch leaves that, however quick 
   slide(player, [21])
   player.tab.finger_up()
   expect player.changes(Layout.starter()) == [4, 15, 16, 21] and player.text("#rice") == "26"
+}
+
+// The finger lands at a point of the disk, or else just outside it.
+fn put_down(player: Player, seen: Point?, finger: Int) {
+  (x, y) = player.pixel(seen else Point { x: -0.9, y: 0.9 })
+  player.tab.finger_down(css(if seen is none { ".stage" } else { "#land" }), x, y, finger: finger)
+}
+
+fn move_to(player: Player, seen: Point, finger: Int) {
+  (x, y) = player.pixel(seen)
+  player.tab.finger_move(css("#land"), x, y, finger: finger)
+}
+
+type Landing = both_on_land | first_beside_it | second_beside_it
+
+test "whatever two fingers do that land within half a second, the game and its history stay" {
+  set_time_limit(3m)
+  landing = each(Landing.all)
+  player = Player()
+  var luck = random.new(Int(landing)), start = Layout.starter()
+  start.put_all(
+    :hedge,
+    land.plots.filter(plot => land.ring(plot) == 3 and plot % 2 == 1 and start.at(plot) == :meadow),
+  )
+  player.load(start)
+  player.tab.click("Canal")
+  for plot in [4, 14] { player.click(plot) }
+  player.tab.click("Undo")
+  saved = player.tab.stored(:local, "paddies")
+  for key in ["2", "3", "4", "5", "6", "7", "8", "8"] {
+    player.tab.press(key)
+    spots = List.filled_by(4, _ => Point.polar(0.7 * luck.float(), 6.3 * luck.float()))
+    put_down(player, if landing == :first_beside_it { none } else { spots[0] }, 1)
+    if landing != :first_beside_it { move_to(player, spots[1], 1) }
+    wait(Duration.from_ms(luck.below(500)))
+    put_down(player, if landing == :second_beside_it { none } else { spots[2] }, 2)
+
+    // One finger may leave at once, and the other goes on for a while.
+    stays = if landing == :second_beside_it { 1 } else { 2 }
+    leaves_early = luck.below(2) == 0
+    if leaves_early { player.tab.finger_up(finger: 3 - stays) }
+    wait(600ms)
+    move_to(player, spots[3], stays)
+    player.tab.finger_up(finger: stays)
+    if not leaves_early { player.tab.finger_up(finger: 3 - stays) }
+    expect player.changes(start) == [4] and player.tab.stored(:local, "paddies") == saved
+    player.tab.press("h")
+    wait(600ms)
+  }
+
+  player.tab.click("Redo")
+  expect player.changes(start) == [4, 14] and player.tab.is_disabled("Redo")
+  for _ in 0..2 { player.tab.click("Undo") }
+  expect player.changes(start) == [] and player.tab.is_disabled("Undo")
+}
+
+test "the second finger has just half a second, counted from the first one's landing" {
+  (gap, cleared) = each((490ms, 0), (510ms, 1))
+  player = Player()
+  player.tab.click("Clear")
+  put_down(player, player.seen(1), 1)
+  wait(300ms)
+  move_to(player, player.seen(1, x: 0.5), 1)
+  wait(gap - 300ms)
+  put_down(player, Point {}, 2)
+  expect player.changes(Layout.starter()).size == cleared
+}
+
+test "keys that are pressed between the two fingers don't save the stroke" {
+  set_time_limit(2m)
+  key = each("7", "enter", "ctrl+z", "up")
+  player = Player()
+  player.tab.click("Lane")
+  player.click(21)
+  slide(player, [15, 4])
+  player.tab.press(key)
+  put_down(player, Point {}, 2)
+  expect player.changes(Layout.starter()) == [21] and player.tab.is_disabled("Redo")
+  player.tab.press("ctrl+z")
+  expect player.changes(Layout.starter()) == []
+}
+
+// The carriers are on the road at the third beat, and deliver at the fourth.
+test "the carriers lose nothing to two fingers, though a beat comes between them" {
+  set_time_limit(2m)
+  start = each(2900ms, 3900ms)
+  player = Player()
+  player.tab.click("Clear")
+  player.tab.press("p")
+  wait(start)
+  slide(player, [20, 6, 10, 29])
+  wait(450ms)
+  put_down(player, Point {}, 2)
+  wait(4050ms - start)
+  expect player.changes(Layout.starter()) == [] and player.text("#rice") == "34"
+}
+
+test "two fingers in one tab leave another's Undo as it was" {
+  set_time_limit(2m)
+  (first, second) = (Player(), Player())
+  first.tab.click("Hedge")
+  first.click(21)
+  second.tab.click("Clear")
+  look_around(second, 1, 200ms)
+  expect second.changes(Layout.starter()) == [21] and second.tab.is_disabled("Undo")
+  first.tab.click("Undo")
+  expect first.changes(Layout.starter()) == []
+}
+
+test "what another tab builds between the two fingers stays, and only that" {
+  is_heard = each(true, false)
+  player = Player()
+  player.tab.click("Lane")
+  slide(player, [15, 4])
+  var built = player.layout()
+  built.put(21, :granary)
+  player.load(built, is_heard: is_heard)
+  put_down(player, Point {}, 2)
+  expect player.changes(Layout.starter()) == [21] and player.tab.is_disabled("Undo")
+}
+
+test "two fingers bring nothing back from a game that another tab has ended" {
+  player = Player()
+  player.tab.click("Hedge")
+  player.click(4)
+  player.tab.click("Clear")
+  slide(player, [4, 14])
+  player.tab.store(:local, "paddies", json.encode(Reign { ..Reign(), era: 1 }), is_heard: false)
+  put_down(player, Point {}, 2)
+  expect player.changes(Layout.starter()) == [] and player.tab.is_disabled("Undo")
 }
