@@ -4,6 +4,7 @@ import widgets/tooltips
 import ./board { Board }
 import ./bustle
 import ./commands
+import ./fingers
 import ./game
 import ./grip { Grip, Vantage }
 import ./hand
@@ -23,7 +24,8 @@ import ./rules/reign { Reign }
 
 // The claims here cover every handler and task of the page, including any that's added later.
 
-// What's built changes only by a tool, by Undo or Redo, or by starting over after a yes.
+// What's built changes only by a tool, by Undo or Redo, by a second finger that takes a stroke back,
+// or by starting over after a yes.
 claim never uses Storage.set except [
   game.lay,
   game.clear,
@@ -31,11 +33,13 @@ claim never uses Storage.set except [
   game.take_reward,
   game.undo_stroke,
   game.redo_stroke,
+  game.return_to_bookmark,
   game.start_over,
 ]
 
 claim never uses Layout.put except [hand.use_on, Layout.starter]
-claim never uses Estate.restore except [game.undo_stroke, game.redo_stroke]
+claim never uses Estate.restore except [game.undo_stroke, game.redo_stroke, game.return_to_bookmark]
+claim before game.return_to_bookmark() { fingers.may_be_joined returned true }
 claim before game.start_over() { dialog.confirm returned true }
 
 // A tool works only on a plot that was aimed at: the outlined one for Enter, or one from a grip.
@@ -69,7 +73,13 @@ spec fn is_present_view(now: Vantage) -> Bool {
 }
 
 view Page() {
-  <main class="game" on.keydown={commands.hear(event)}>
+  <main
+    class="game"
+    on.keydown={commands.hear(event)}
+    on.pointerdown={fingers.press(event)}
+    on.pointerup={fingers.lift(event)}
+    on.pointercancel={fingers.lift(event)}
+  >
     <header>
       <h1>"The Ever Roomier Paddies"</h1>
       <dl class="store">

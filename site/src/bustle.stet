@@ -1,4 +1,5 @@
 // The game's clock, and the carriers that walk to it.
+import ./fingers
 import ./game
 import ./rules/carriers { Delivery, Traffic, beats_a_minute }
 
@@ -34,12 +35,14 @@ task keep_time {
     before = @beats
     @beats += min((now - last_frame) / 1000.0, longest_frame) * F64(beats_a_minute) / 60.0
     last_frame = now
-    if @beats.floor() > before.floor() { beat() }
+    if @beats.floor() > before.floor() { beat(now) }
   }
 }
 
-fn beat() {
-  @deliveries = @traffic.advance(game.survey)
+fn beat(now: F64) {
+  // Nobody may lose a load to a stroke that a second finger could still take back.
+  survey = if fingers.may_be_joined(now) { game.survey_at_bookmark() } else { game.survey }
+  @deliveries = @traffic.advance(survey)
   sacks = @deliveries.sum(delivery => Int(delivery.sacks))
   if sacks > 0 { game.earn(sacks) }
 }

@@ -41,7 +41,7 @@ test "two fingers clear nothing, though the first slid before the second landed"
   expect player.text("#place") == "Ring 2"
   look_around(player, 1, 200ms)
   expect player.changes(Layout.starter()) == [] and player.text("#rice, #rate") == "30 | +34"
-  expect player.tab.is_disabled("Undo") and player.text("#place") == "Ring 0"
+  expect player.tab.is_disabled("Undo") and player.text("#place") == "Ring 1"
 }
 
 test "two fingers lay nothing, and leave Redo as it was" {

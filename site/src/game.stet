@@ -11,7 +11,7 @@ import ./rules/reign { Reign }
 import ./rules/survey { Survey }
 import ./rules/twins
 
-live slot = storage.slot("paddies", Reign(), on.outside_change: forget_stale_history())
+live slot = storage.slot("paddies", Reign())
 
 pub live layout = @slot.value.estate.layout
 pub live rice = @slot.value.estate.rice()
@@ -23,14 +23,23 @@ pub live twin_lanes = twins.find(@survey)
 
 var history = undo.History<Layout>.new(max_steps: 200)
 
-// The layout as this tab last left it.
-var own_layout: Layout? = none
+// The game that the history leads up to, which is as this tab last left it.
+var own_layout = Layout.empty()
+var own_era: Size = 0
 
 // While this is true, changes join the latest step of the history.
 var is_mid_stroke = false
 
-pub live can_undo = @history.can_undo()
-pub live can_redo = @history.can_redo()
+// The land and the history as they'd be if this tab had built nothing since some moment.
+data Bookmark { layout: Layout, history: undo.History<Layout> }
+
+var bookmark: Bookmark? = none
+
+// Otherwise Undo would erase what another tab has built, or bring back an old game.
+live is_as_left = @own_layout == @layout and @own_era == @era
+
+pub live can_undo = @is_as_left and @history.can_undo()
+pub live can_redo = @is_as_left and @history.can_redo()
 
 task warn_if_unreadable {
   if @slot.is_unreadable {
@@ -70,16 +79,24 @@ pub fn start_over() {
   @slot.change(it => it = Reign { ..Reign(), era: it.era + 1 })
 }
 
-task forget_old_game {
-  restart on @era
-
-  @history.clear()
-}
-
-// A tab that slept may have missed another's saves. Hearing of them clears a stale history.
+// A tab that slept may have missed another's saves, so this comes before each change to the land.
 fn saved_layout() -> Layout {
   @slot.read_again()
+  if not @is_as_left { catch_up() }
   @layout
+}
+
+fn catch_up() {
+  @history.clear()
+  @is_mid_stroke = false
+  if @own_era != @era { @bookmark = none }
+  if edit @bookmark is some(mark) {
+    mark.layout.copy_changes(@own_layout, @layout)
+    mark.history.clear()
+  }
+
+  @own_layout = @layout
+  @own_era = @era
 }
 
 fn remember(take before: Layout) {
@@ -105,9 +122,19 @@ fn restore(wanted: Layout) {
   @own_layout = @layout
 }
 
-// Undo would erase what another tab has built.
-fn forget_stale_history() {
-  if @own_layout == @layout { return }
-  @history.clear()
-  @is_mid_stroke = false
+pub fn place_bookmark() {
+  now = saved_layout()
+  @bookmark = Bookmark { layout: now, history: @history }
+}
+
+// Takes back what this tab has done to the land since the bookmark, and leaves no step to redo.
+pub fn return_to_bookmark() {
+  now = saved_layout()
+  mark = @bookmark.take() else return
+  if mark.layout != now { restore(mark.layout) }
+  @history = mark.history
+}
+
+pub fn survey_at_bookmark() -> Survey {
+  if @bookmark is some(mark) and mark.layout != @layout { Survey(mark.layout) } else { @survey }
 }

@@ -56,6 +56,17 @@ pub fn Layout.put_all(edit self, piece: Piece, plots: [Plot]) {
   for plot in plots { @put(plot, piece) }
 }
 
+// Changes the plots on which `from` and `to` differ, to be as `to` has them.
+pub fn Layout.copy_changes(edit self, from: Layout, to: Layout) {
+  claim every plot in 0..plot_count {
+    @at(plot) == if from.at(plot) == to.at(plot) { (old self).at(plot) } else { to.at(plot) }
+  }
+
+  for plot in 0..plot_count {
+    if from.at(plot) != to.at(plot) { @pieces[plot] = to.at(plot) }
+  }
+}
+
 // A new estate has two hamlets side by side, whose lanes set out in the same direction.
 pub fn Layout.starter() -> Layout {
   var layout = Layout.empty()
