@@ -34,6 +34,20 @@ test "a cord counts only once both its pegs are in" {
   expect player.text("#rice, #decree") == "50 | A home for ducks"
 }
 
+test "the fourth decree is met from either end of a cord" {
+  (from, to) = each((5, 26), (26, 5))
+  report = "5 steps | It cuts through the shrine. Going round instead takes 6 steps."
+  var player = at_decree(3)
+  player.tab.press("h")
+  player.arrive(0)
+  player.tab.click("Measure")
+  player.click(from)
+  player.hover(to)
+  expect player.text("#piece, #report") == report
+  player.click(to)
+  expect player.text("#piece, #report") == report and player.tab.is_visible("Take 20 sacks")
+}
+
 test "after the last decree the ruler is content" {
   expect at_decree(9).text("#decree") == "The ruler is content"
 }

@@ -20,3 +20,17 @@ test "a cord is as long from either end, and no longer than the way by the shrin
   expect Cord(a, b).length() == Cord(b, a).length()
   expect Cord(a, b).length() <= land.ring(a) + land.ring(b)
 }
+
+test "a cord dips as far as it can, over the same plots, whichever end is pegged first" {
+  (a, b, length, words) = each(
+    (5, 26, 5, "It cuts through the shrine. Going round instead takes 6 steps."),
+    (22, 26, 6, "It cuts through the shrine. Going round instead takes 20 steps."),
+    (59, 556, 4, "It cuts in to ring 3. Going round instead takes 4 steps."),
+  )
+
+  for cord in [Cord(a, b), Cord(b, a)] {
+    expect cord.length() == length and cord.description() == words
+  }
+
+  expect Cord(a, b).way == Cord(b, a).way.reversed()
+}
