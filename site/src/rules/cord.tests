@@ -34,3 +34,26 @@ test "a cord dips as far as it can, over the same plots, whichever end is pegged
 
   expect Cord(a, b).way == Cord(b, a).way.reversed()
 }
+
+// Every way of just this many steps, found by trying each side in turn.
+fn walks(from: Plot, to: Plot, length: Int) -> List<List<Plot>> {
+  if length == 0 {
+    return if from == to { [[to]] } else { [] }
+  }
+
+  // A step changes the ring by one at most.
+  if (land.ring(from) - land.ring(to)).abs() > length { return [] }
+  land.neighbors(from).flat_map(next => walks(next, to, length - 1).map(rest => [from] + rest))
+}
+
+test "of all the shortest ways, the cord is one that comes nearest to the shrine" (
+  a: Plot,
+  b: Plot,
+) {
+  (cord, back) = (Cord(a, b), Cord(b, a))
+  ways = walks(a, b, cord.length())
+  expect ways.has(cord.way)
+  expect ways.flat_map(way => way.map(land.ring)).min() == cord.innermost_ring()
+  expect cord.way == back.way.reversed() and cord.way_round == back.way_round?.reversed()
+  if cord.way_round is some(round) { expect round.first() == a and round.last() == b }
+}
