@@ -24,8 +24,8 @@ import ./rules/reign { Reign }
 
 // The claims here cover every handler and task of the page, including any that's added later.
 
-// What's built changes only by a tool, by Undo or Redo, by a second finger that takes a stroke back,
-// or by starting over after a yes.
+// What's built changes only by a tool, by Undo or Redo, by a second finger that takes a stroke
+// back, or by starting over after a yes.
 claim never uses Storage.set except [
   game.lay,
   game.clear,

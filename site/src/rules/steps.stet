@@ -171,7 +171,17 @@ proof fn no_way_is_shorter(steps: Steps, way: [Plot]) {
 }
 
 // The steps to one plot over any of the land, whatever is built on it.
-pub fn overland_to(goal: Plot) -> Steps { Steps(Terrain(_ => true, plot => plot == goal)) }
+pub fn overland_to(goal: Plot) -> Steps {
+  claim is_overland_to(result, goal)
+
+  Steps(Terrain(_ => true, plot => plot == goal))
+}
+
+pub spec fn is_overland_to(steps: Steps, goal: Plot) -> Bool {
+  every plot in 0..plot_count {
+    steps.terrain.is_open[plot] and steps.terrain.is_goal[plot] == (plot == goal)
+  }
+}
 
 // No plot is in two groups, or twice in one.
 pub spec fn are_apart(found: [List<Plot>]) -> Bool {
