@@ -30,6 +30,8 @@ pub fn Cord.new(from: Plot, to: Plot) -> Cord {
   (low, high) = (min(from, to), max(from, to))
   (way, round) = (deepest_way(low, high), way_round(low, high))
   if from == low { return Cord { way, way_round: round } }
+
+  // Turned round, any way between the pegs is one that `deepest_way` had to beat.
   proof can_be_walked_back(way, low, high)
   prove every other: List<Plot> {
     if joins(other, from, to) { joins(other.reversed(), low, high) }
@@ -63,8 +65,9 @@ fn deepest_way(from: Plot, to: Plot) -> List<Plot> {
     else panic("the land has a plot")
   (first_leg, second_leg) = (way_to_goal(back, turn), way_to_goal(ahead, turn))
   proof can_be_walked_back(first_leg, turn, from)
-  prove joins(second_leg, turn, to)
   way = first_leg.reversed() + second_leg[1..]
+
+  // Each plot of any other way could have been the turn, and was no better.
   prove every other: List<Plot> {
     if joins(other, from, to) { is_no_better(other, way.size, turn) }
   } by {
@@ -76,8 +79,8 @@ fn deepest_way(from: Plot, to: Plot) -> List<Plot> {
     }
   }
 
+  // Staying put is a way too.
   prove joins([from], from, from)
-  prove way[first_leg.size - 1] == turn
   way
 }
 
@@ -103,6 +106,7 @@ proof fn costs_no_more(way: [Plot], at: Int, back: Steps, ahead: Steps) {
   claim back.count(way[at]) is some(count) and count <= at
   claim ahead.count(way[at]) is some(count) and count < way.size - at
 
+  // From that plot, the way leads back to one end and on to the other.
   can_be_walked_back(way[..at + 1], way[0], way[at])
   prove steps.is_way(back.terrain, way[..at + 1].reversed())
   prove steps.is_way(ahead.terrain, way[at..])
