@@ -15,12 +15,18 @@ pub data Player { tab: BrowserTab, camera: Camera }
 
 // The game starts paused, so that the rice only changes when a test means it to.
 pub fn Player.new(width: Int = 1280, height: Int = 800, pixel_ratio: F64 = 1.0) -> Player {
+  player = Player.unpaused(width: width, height: height, pixel_ratio: pixel_ratio)
+  player.tab.press("p")
+  wait(200ms)
+  player
+}
+
+// A tab that has just been opened, and hasn't been touched.
+pub fn Player.unpaused(width: Int = 1280, height: Int = 800, pixel_ratio: F64 = 1.0) -> Player {
   tab = open_blank_tab()
   tab.resize(width, height, pixel_ratio: pixel_ratio)
   tab.visit("/")
-  tab.press("p")
   tab.set_frame_rate(5)
-  wait(200ms)
   Player { tab, camera: sight.opening_camera() }
 }
 
