@@ -3,6 +3,7 @@ import widgets/toasts
 import widgets/tooltips
 import ./board { Board }
 import ./bustle
+import ./clock
 import ./commands
 import ./fingers
 import ./game
@@ -15,6 +16,7 @@ import ./panels/inspector { Inspector }
 import ./panels/rings { Rings }
 import ./panels/scroll { Scroll }
 import ./panels/toolbar { Toolbar }
+import ./panels/waiting { Waiting }
 import ./rules/carriers { Traffic }
 import ./rules/decrees { Decree }
 import ./rules/estate { Estate }
@@ -25,7 +27,7 @@ import ./rules/reign { Reign }
 // The claims here cover every handler and task of the page, including any that's added later.
 
 // What's built changes only by a tool, by Undo or Redo, by a second finger that takes a stroke
-// back, or by starting over after a yes.
+// back, or by starting over after a yes. The clock stores only its own two keys.
 claim never uses Storage.set except [
   game.lay,
   game.clear,
@@ -35,6 +37,9 @@ claim never uses Storage.set except [
   game.redo_stroke,
   game.return_to_bookmark,
   game.start_over,
+  clock.take_over,
+  clock.give_up,
+  clock.keep_traffic,
 ]
 
 claim never uses Layout.put except [hand.use_on, Layout.starter]
@@ -57,6 +62,9 @@ claim never uses Traffic.advance except [bustle.beat]
 
 claim before game.earn(sacks) { sacks == bustle.deliveries.sum(it => Int(it.sacks)) }
 claim before Estate.earn(_, sacks) { was_delivered(sacks) or Decree.progress returned _ }
+
+// A tab has to have found that it has the clock before it moves the carriers.
+claim before Traffic.advance(_, _) { clock.is_still_ours returned true }
 
 spec fn was_delivered(sacks: Size) -> Bool {
   any Traffic.advance(_, _) returned deliveries { sacks == deliveries.sum(it => Int(it.sacks)) }
@@ -81,7 +89,7 @@ view Page() {
     on.pointercancel={fingers.lift(event)}
   >
     <header>
-      <h1>"The Ever Roomier Paddies"</h1>
+      <div class="title"><h1>"The Ever Roomier Paddies"</h1><Waiting/></div>
       <dl class="store">
         <div><dt>"sacks in store"</dt><dd id="rice">{game.rice.with_commas()}</dd></div>
         <div><dt>"a minute"</dt><dd id="rate">"+{bustle.sacks_a_minute.with_commas()}"</dd></div>

@@ -1,4 +1,5 @@
-// The game's clock, and the carriers that walk to it.
+// The game's beats, and the carriers that walk to them.
+import ./clock
 import ./fingers
 import ./game
 import ./rules/carriers { Delivery, Traffic, beats_a_minute }
@@ -7,6 +8,8 @@ import ./rules/carriers { Delivery, Traffic, beats_a_minute }
 const longest_frame = 0.5
 
 pub var is_paused = false
+
+// The carriers as this tab shows them, who stand still while it waits.
 pub var traffic = Traffic()
 
 // What reached the granaries on the latest beat.
@@ -26,8 +29,15 @@ task send_everyone_home {
   @deliveries = []
 }
 
+task take_over_carriers {
+  run while clock.is_ours
+
+  @traffic = clock.traffic()
+  @deliveries = []
+}
+
 task keep_time {
-  run while not @is_paused
+  run while clock.is_ours and not @is_paused
 
   var last_frame = await Window.next_frame()
   loop {
@@ -40,9 +50,14 @@ task keep_time {
 }
 
 fn beat(now: F64) {
+  if not clock.is_still_ours() { return }
+
   // Nobody may lose a load to a stroke that a second finger could still take back.
   survey = if fingers.may_be_joined(now) { game.survey_at_bookmark() } else { game.survey }
-  @deliveries = @traffic.advance(survey)
+  @traffic = clock.traffic()
+  arrived = @traffic.advance(survey)
+  clock.keep_traffic(@traffic)
+  @deliveries = arrived
   sacks = @deliveries.sum(delivery => Int(delivery.sacks))
   if sacks > 0 { game.earn(sacks) }
 }

@@ -1,6 +1,7 @@
 import random
-import test_tabs { TestColor, css, wait }
+import test_tabs { TestColor, css, open_blank_tab, wait }
 import ./player { Player }
+import ./rules/layout { Layout }
 
 with test_tabs
 
@@ -149,4 +150,50 @@ test "a waiting tab's carriers stand still" {
     wait(1200ms)
     expect a.tab.color_at(css("#life"), x, y) == TestColor { r: 44, g: 74, b: 138, a: 255 }
   }
+}
+
+test "a tab that's opened alone starts its carriers from home" {
+  set_time_limit(2m)
+  var player = Player.unpaused()
+  wait(3500ms)
+  if each(true, false) {
+    player.tab.reload()
+  } else {
+    player.tab.close()
+    player = Player.unpaused()
+  }
+
+  wait(3500ms)
+  expect player.text("#rice") == "30" and not says_waiting(player)
+  wait(1s)
+  expect player.text("#rice") == "34"
+}
+
+test "a tab that slept through losing the clock earns nothing more" {
+  player = Player.unpaused()
+  wait(3500ms)
+  player.tab.store(:local, "paddies-clock", `"another tab"`, is_heard: false)
+  wait(2s)
+  expect player.text("#rice") == "30" and says_waiting(player)
+}
+
+test "a tab that slept takes over the carriers on the land as it now is" {
+  set_time_limit(2m)
+  player = Player()
+  player.tab.store(:local, "paddies-clock", `"another tab"`, is_heard: false)
+  player.load(Layout.empty(), is_heard: false)
+  player.tab.press("p")
+  expect player.text("#rate") == "+0" and not says_waiting(player)
+}
+
+test "a tab that's alone plays on, though the storage is full and what's in it is damaged" {
+  set_time_limit(2m)
+  tab = open_blank_tab()
+  tab.store(:local, "paddies-clock", each(`"a tab that crashed"`, "?"))
+  tab.store(:local, "paddies-carriers", `{"traffic":{"carriers":5}}`)
+  tab.set_storage_full(true)
+  tab.visit("/")
+  tab.set_frame_rate(5)
+  wait(4500ms)
+  expect tab.texts(css("#rice")) == ["34"] and not tab.is_visible("Play here")
 }

@@ -79,9 +79,12 @@ pub fn start_over() {
   @slot.change(it => it = Reign { ..Reign(), era: it.era + 1 })
 }
 
-// A tab that slept may have missed another's saves, so this comes before each change to the land.
+// A tab that slept may have missed another's saves.
+pub fn read_again() { @slot.read_again() }
+
+// This comes before each change to the land.
 fn saved_layout() -> Layout {
-  @slot.read_again()
+  read_again()
   if not @is_as_left { catch_up() }
   @layout
 }

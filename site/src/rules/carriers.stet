@@ -1,4 +1,5 @@
 // Each hamlet has a carrier, who takes rice to the nearest granary at one step a beat.
+import json { Json }
 import math
 import ./land { Plot, neighbors, plot_count }
 import ./survey { Survey }
@@ -9,6 +10,7 @@ part traffic
 pub const beats_a_minute = 60
 
 pub type Errand = resting | carrying(sacks: Size) | returning
+pub Errand is Json
 
 pub data Delivery { granary: Plot, sacks: Size }
 
@@ -26,6 +28,8 @@ pub type Carrier {
   // A carrier never jumps, out or back, and rests only at home.
   claim @here == @was_at or neighbors(@was_at).has(@here)
   claim if @errand == :resting { @trail.is_empty() }
+
+pub Carrier is Json
 
 pub fn Carrier.new(home: Plot) -> Carrier { Carrier { home, here: home, was_at: home } }
 

@@ -4,6 +4,8 @@ part of carriers
 pub type Traffic { pub readonly carriers: Map<Plot, Carrier> = Map() }
   claim every home, carrier in @carriers { carrier.home == home }
 
+pub Traffic is Json
+
 pub fn Traffic.new() -> Traffic { Traffic {} }
 
 // How a hamlet's carrier begins a beat: as the last one left it, or else afresh at home.
