@@ -75,8 +75,8 @@ hand.stet caught by prove
 - > 1 or event.button != 0 or
 + > 1 or
 
-a second finger uses the tool
-hand.stet caught by hand.tests
+a late second finger uses the tool
+hand.stet caught by fingers.tests
 - @pointers.count() > 1 or
 + @pointers.count() > 2 or
 
@@ -120,6 +120,50 @@ hand.stet caught by hand.tests
 - (@hovered_tile else viewpoint.destination()).stance
 + viewpoint.destination().stance
 
+a finger that has lifted still counts
+app.stet caught by fingers.tests
+- on.pointerup={fingers.lift(event)}
++ on.pointerleave={hand.leave()}
+
+taking a stroke back loses Redo
+game.stet caught by fingers.tests
+- @history = mark.history
++ @history.clear()
+
+carriers walk on a stroke that may be taken back
+bustle.stet caught by fingers.tests
+- if fingers.may_be_joined(now)
++ if fingers.may_be_joined(now + 500.0)
+
+# The cord.
+
+the cord takes the shallowest way
+rules/cord.stet caught by prove
+- plot), land.ring(plot)))
++ plot), -land.ring(plot)))
+
+the way round is worked out from the first peg
+rules/cord.stet caught by prove
+- way_round: round?.reversed()
++ way_round: way_round(from, to)
+
+# Several tabs.
+
+each tab keeps carriers of its own
+clock.stet caught by clock.tests
+- "paddies-carriers", Underway {},
++ "paddies-carriers", Underway {}, area: :session,
+
+a beat doesn't ask who has the clock
+bustle.stet caught by prove
+- if not clock.is_still_ours() { return }
++ if not clock.is_ours { return }
+
+a closed tab keeps the clock
+clock.stet caught by clock.tests
+- window.on_pagehide(_ => give_up())
++ window.on_beforeprint(_ => give_up())
+
 # Carriers.
 
 a tie goes to the last side
@@ -158,9 +202,9 @@ bustle.stet caught by bustle.tests
 + game.earn(sacks); game.earn(sacks)
 
 carriers keep their loads after starting over
-bustle.stet caught by panels/guide.tests
-- restart on game.era
-+ restart on game.fulfilled
+clock.stet caught by panels/guide.tests
+- .era == game.era
++ .era <= game.era
 
 # Rice.
 
@@ -191,8 +235,8 @@ rules/decrees.stet caught by rules/decrees.tests
 
 Undo in one tab erases another's work
 game.stet caught by hand.tests
-- if @own_layout == @layout { return }
-+ if @own_layout is not none { return }
+- pub live can_undo = @is_as_left and
++ pub live can_undo =
 
 Undo in a tab that slept erases another's work
 game.stet caught by game.tests
@@ -201,8 +245,8 @@ game.stet caught by game.tests
 
 another tab's rice wipes out Undo
 game.stet caught by hand.tests
-- if @own_layout == @layout { return }
-+ if @own_layout is none { return }
+- @own_layout == @layout and
++ @own_layout == @layout and @rice <= 30 and
 
 two uses of Enter are undone together
 hand.stet caught by hand.tests
