@@ -23,6 +23,7 @@ body { background: var(--paper) }
 
 .game > header { grid-area: header }
 .title { position: relative; flex: 1 }
+.title:has(.waiting) h1 { visibility: hidden }
 h1, h2 { font-family: var(--font-heading) }
 h1 { font-size: 1.6rem; line-height: 1.05 }
 

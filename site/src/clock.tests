@@ -137,6 +137,15 @@ test "on any screen the notice keeps off the land, and the press that ends it do
   }
 }
 
+test "the notice and the title never show together" {
+  a = Player(width: each(1280, 390))
+  expect a.tab.is_visible(css("h1"))
+  _ = Player()
+  expect says_waiting(a) and not a.tab.is_visible(css("h1"))
+  a.tab.click("Play here")
+  expect a.tab.is_visible(css("h1")) and not says_waiting(a)
+}
+
 test "a waiting tab's carriers stand still" {
   set_time_limit(2m)
   a = Player.unpaused()

@@ -10,7 +10,6 @@
 
 .waiting p { margin: 0 }
 .waiting button { flex: none }
-.title:has(.waiting) h1 { opacity: 0 }
 
 @media (width < 44rem) {
   .waiting { gap: 0.3rem; font-size: 0.7rem; line-height: 1.1 }
