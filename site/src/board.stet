@@ -12,6 +12,7 @@ import ./hand
 import ./measuring
 import ./plane/disk { Isometry }
 import ./rules/layout { Layout }
+import ./rules/towns
 import ./viewpoint
 
 // All that the landscape's picture depends on.
@@ -50,6 +51,10 @@ fn paint_life(easel: Easel) {
   marks.outline(easel, hand.tile)
   if hand.plot is some(plot) and game.layout.at(plot) == :hamlet {
     marks.route(easel, game.survey, plot)
+  }
+
+  if hand.plot is some(plot) and towns.behind_gate(plot) is some(town) {
+    marks.trade_road(easel, game.trade, town)
   }
 
   for lanes in game.twin_lanes {

@@ -9,6 +9,7 @@ import ./rules/land { Plot }
 import ./rules/layout { Layout, Piece }
 import ./rules/reign { Reign }
 import ./rules/survey { Survey }
+import ./rules/trade { Trade }
 import ./rules/twins
 
 live slot = storage.slot("paddies", Reign())
@@ -19,6 +20,7 @@ pub live fulfilled = @slot.value.fulfilled
 pub live decree = @slot.value.decree()
 pub live era = @slot.value.era
 pub live survey = Survey(@layout)
+pub live trade = Trade(@layout)
 pub live twin_lanes = twins.find(@survey)
 
 var history = undo.History<Layout>.new(max_steps: 200)

@@ -1,6 +1,6 @@
 // Helpers that play the page as a person would.
 import json
-import test_tabs { BrowserTab, css, open_blank_tab, wait }
+import test_tabs { BrowserTab, TestColor, css, open_blank_tab, wait }
 import ./plane/camera { Camera }
 import ./plane/disk { Point }
 import ./plane/placing
@@ -73,9 +73,21 @@ pub fn Player.arrive(edit self, plot: Plot) {
 pub fn Player.color(self, plot: Plot, x: F64 = 0.0, y: F64 = 0.0) -> Text {
   wait(200ms)
   (across, down) = @pixel(@seen(plot, x: x, y: y))
-  color = @tab.color_at(css("#landscape"), across, down)
-  "#{color.r.hex(2)}{color.g.hex(2)}{color.b.hex(2)}"
+  in_hex(@tab.color_at(css("#landscape"), across, down))
 }
+
+// Whether anything above the landscape has this color, on the way between two plots' centers.
+pub fn Player.sees_between(self, from: Plot, to: Plot, wanted: Str) -> Bool {
+  wait(200ms)
+  for part in 0..=24 {
+    (across, down) = @pixel(disk.between(@seen(from), @seen(to), F64(part) / 24.0))
+    if in_hex(@tab.color_at(css("#life"), across, down)) == wanted { return true }
+  }
+
+  false
+}
+
+fn in_hex(color: TestColor) -> Text { "#{color.r.hex(2)}{color.g.hex(2)}{color.b.hex(2)}" }
 
 pub fn Player.text(self, selector: Str) -> Text { @tab.texts(css(selector)).join(" | ") }
 

@@ -5,10 +5,13 @@ import ../plane/placing { Placed }
 import ../rules/cord { Cord }
 import ../rules/land { Plot }
 import ../rules/survey { Survey }
+import ../rules/towns { Town }
+import ../rules/trade { Trade }
 import ./brush { whole_tile }
 import ./easel { Easel }
 
 pub const vermilion = "#c8452f"
+pub const plum = "#7a2f5f"
 const indigo = "#2c4a8a"
 
 // A few white words on a colored pill, centered on a pixel.
@@ -55,6 +58,12 @@ pub fn line(easel: Easel, points: [Point], color: Str, dashes: [F64] = []) {
 pub fn route(easel: Easel, survey: Survey, hamlet: Plot) {
   way = survey.roads.way(hamlet) else return
   line(easel, way.map(plot => easel.seen(plot)), "#8a5f23", dashes: [0.1, 8.0])
+}
+
+// Dots the road from a town's market to the nearest other.
+pub fn trade_road(easel: Easel, trade: Trade, town: Town) {
+  road = trade.nearest(town) else return
+  line(easel, road.way.map(plot => easel.seen(plot)), plum, dashes: [0.1, 7.0])
 }
 
 // Labels what's built but not working, where there's room for the words.

@@ -18,7 +18,7 @@ pub view Inspector() {
         <h2 id="piece">{report.title(game.survey, plot)}</h2>
         <span id="place" class="muted">"Ring {land.ring(plot)}"</span>
       </header>
-      <p id="report">{report.sentences(game.survey, plot).join(" ")}</p>
+      <p id="report">{report.sentences(game.survey, game.trade, plot).join(" ")}</p>
     } else {
       <header>
         <h2 id="piece">"The wilds"</h2>

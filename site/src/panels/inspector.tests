@@ -1,6 +1,7 @@
 import test_tabs { css }
 import ../player { Player }
 import ../rules/layout { Layout }
+import ../rules/samples
 
 with test_tabs
 
@@ -39,4 +40,15 @@ test "on any screen, each panel holds all its words" {
       expect bottom_of(player, "{sheet} > :last-child") <= bottom_of(player, sheet)
     }
   }
+}
+
+test "a market's road is reported and dotted, just while the market is outlined" {
+  player = Player()
+  player.load(samples.two_markets())
+  player.hover(296)
+  expect player.text("#piece") == "Alder's market"
+  expect player.text("#report").ends_with("The nearest market by road is Bamboo's, 10 steps away.")
+  expect player.sees_between(6, 10, "#7a2f5f") and not player.sees_between(10, 29, "#7a2f5f")
+  player.hover(126)
+  expect not player.sees_between(6, 10, "#7a2f5f")
 }

@@ -3,18 +3,25 @@ import ./enclosures { Enclosure }
 import ./land { Plot }
 import ./layout { is_spring }
 import ./survey { Survey }
+import ./towns { Town }
+import ./trade { Trade }
 import ./villages { Village }
 
 pub fn title(survey: Survey, plot: Plot) -> Text {
   if plot == land.shrine { return "The shrine" }
   if is_spring(plot) { return "Spring" }
+  if towns.behind_gate(plot) is some(town) {
+    if town.has_market(survey.layout) { return "{town.label}'s market" }
+    if survey.layout.at(plot) == :meadow { return "{town.label}'s gate" }
+  }
+
   if survey.duck_paddies.has(plot) { "Duck paddy" } else { survey.layout.at(plot).label }
 }
 
 pub fn in_steps(count: Int) -> Text { count.with_noun("step", "steps") }
 pub fn in_sacks(count: Int) -> Text { count.with_noun("sack", "sacks") }
 
-pub fn sentences(survey: Survey, plot: Plot) -> List<Text> {
+pub fn sentences(survey: Survey, trade: Trade, plot: Plot) -> List<Text> {
   if is_spring(plot) { return ["It waters the paddies and canals beside it."] }
   var said: List<Text> = match survey.layout.at(plot) {
     :meadow => ["Free to build on."]
@@ -27,6 +34,7 @@ pub fn sentences(survey: Survey, plot: Plot) -> List<Text> {
     :hedge => ["Ducks can't get through it."]
   }
 
+  if towns.behind_gate(plot) is some(town) { said.push(about_gate(trade, town)) }
   if survey.enclosure_of(plot) is some(enclosure) { said.push(about_enclosure(enclosure)) }
   said
 }
@@ -72,6 +80,15 @@ fn about_granary(survey: Survey, plot: Plot) -> Text {
   served =
     land.plots.count(from => survey.load_of(from) > 0 and survey.roads.way(from)?.last() == plot)
   "It's the nearest granary for {served.with_noun("carrier", "carriers")}."
+}
+
+fn about_gate(trade: Trade, town: Town) -> Text {
+  if not town.has_market(trade.layout) {
+    return "A granary on this gate would be {town.label}'s market."
+  }
+
+  road = trade.nearest(town) else return "No road leads to another market."
+  "The nearest market by road is {road.to.label}'s, {in_steps(road.way.size - 1)} away."
 }
 
 pub fn about_enclosure(enclosure: Enclosure) -> Text {

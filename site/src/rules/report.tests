@@ -1,8 +1,9 @@
 import ./layout { Layout }
+import ./samples { long_lanes, paved }
 
 fn told(layout: Layout, plot: Plot) -> Text {
   survey = Survey(layout)
-  "{title(survey, plot)}: {sentences(survey, plot).join(" ")}"
+  "{title(survey, plot)}: {sentences(survey, Trade(layout), plot).join(" ")}"
 }
 
 test "each starting piece is described" {
@@ -42,4 +43,21 @@ test "an enclosure is compared with one on flat land" {
   expect told(layout, 6)
     == "Duck paddy: It gives 2 sacks a trip. "
       + "A wall of 6 encloses 2 plots here. On flat land it could hold 2."
+}
+
+test "a gate names its town, whatever is built on it" {
+  var layout = long_lanes()
+  layout.put(555, :hedge)
+  expect told(layout, 470)
+    == "Elm's gate: Free to build on. A granary on this gate would be Elm's market."
+  expect told(layout, 555)
+    == "Hedge: Ducks can't get through it. A granary on this gate would be Ginkgo's market."
+  expect told(layout, 296)
+    == "Alder's market: It's the nearest granary for 1 carrier. No road leads to another market."
+  expect told(layout, 410) == "Granary: It's the nearest granary for 1 carrier."
+}
+
+test "a market gives the nearest other, and its steps" {
+  expect told(paved(), 296).ends_with("The nearest market by road is Bamboo's, 10 steps away.")
+  expect told(paved(from_ring: 4), 296).ends_with("is Bamboo's, 22 steps away.")
 }

@@ -1,0 +1,28 @@
+// The lands that the towns are tried on.
+import ./land
+import ./layout { Layout, is_spring }
+import ./towns { Town }
+
+// What the sixth decree asks for. One of its granaries is Alder's market.
+pub fn long_lanes() -> Layout {
+  var layout = Layout.starter()
+  layout.put_all(:lane, [126, 176])
+  layout.put_all(:granary, [296, 410])
+  layout
+}
+
+// A road runs on from the long lanes to Bamboo's market.
+pub fn two_markets() -> Layout {
+  var layout = long_lanes()
+  layout.put_all(:lane, [30, 26, 68, 163])
+  layout.put(381, :granary)
+  layout
+}
+
+// Every gate has a market, and the rest is lanes from some ring outward.
+pub fn paved(from_ring: Int = 1) -> Layout {
+  var layout = Layout.empty()
+  layout.put_all(:lane, land.plots.filter(plot => not is_spring(plot) and land.ring(plot) >= from_ring))
+  layout.put_all(:granary, Town.all.map(town => town.gate))
+  layout
+}
