@@ -8,6 +8,7 @@ const first_rice = 30
 
 pub type Refusal = spring | occupied(Piece) | too_poor(cost: Int)
 
+// What was paid for charters has been taken off `earned`, since it never comes back.
 pub type Estate { pub readonly layout: Layout, pub readonly earned: Int }
   // The player is never in debt.
   claim @layout.pieces.sum(piece => Int(piece.cost)) <= @earned
@@ -91,6 +92,13 @@ pub fn Estate.earn(edit self, sacks: Size) {
   claim @layout == old @layout and @rice() == old @rice() + sacks
 
   @earned += sacks
+}
+
+pub fn Estate.pay(edit self, sacks: Size) {
+  proved require sacks <= @rice()
+  claim @layout == old @layout and @rice() == old @rice() - sacks
+
+  @earned -= sacks
 }
 
 // Goes back to an earlier layout, and keeps the rice that has been earned since.

@@ -4,12 +4,16 @@ import ./cord { Cord }
 import ./decrees { Decree }
 import ./estate { Estate }
 import ./layout { Layout }
+import ./ledger { Ledger }
 import ./survey { Survey }
+import ./towns { Town }
 
 // `fulfilled` counts the decrees whose rewards have been taken. `era` counts the times that the
 // player has started over, which is how every tab can tell a new game from a change to the old.
-pub data Reign { estate: Estate, fulfilled: Size = 0, era: Size = 0 }
+pub data Reign { estate: Estate, fulfilled: Size = 0, era: Size = 0, ledger: Ledger = Ledger() }
 pub Reign is Json
+
+pub type NoSale = already_bought | price_changed(price: Size) | too_poor(price: Size)
 
 pub fn Reign.new() -> Reign { Reign { estate: Estate(Layout.starter()) } }
 
@@ -30,7 +34,7 @@ pub fn Reign.take_reward(edit self, decree: Decree, cord: Cord?) {
   claim if is_due { @decree() != decree }
 
   // Nothing built is lost, and no decree that has been paid comes round again.
-  claim @estate.layout == old @estate.layout
+  claim @estate.layout == old @estate.layout and identical(@ledger, old @ledger)
   claim if Int(decree) < old @fulfilled { identical(self, old self) }
   claim @fulfilled >= old @fulfilled
 
@@ -38,4 +42,34 @@ pub fn Reign.take_reward(edit self, decree: Decree, cord: Cord?) {
   if decree.progress(Survey(@estate.layout), cord) < decree.goal { return }
   @estate.earn(decree.reward)
   @fulfilled += 1
+}
+
+// `shown` is the price that the player saw, and `reserved` is rice that has to stay in the store.
+pub fn Reign.buy_charter(edit self, town: Town, shown: Size, reserved: Size = 0) -> NoSale? {
+  claim (result is none)
+    == (not old @ledger.has_charter(town)
+      and shown == old @ledger.price()
+      and shown + reserved <= old @estate.rice())
+
+  claim if result is none {
+    @ledger.has_charter(town) and @estate.rice() == old @estate.rice() - shown
+  } else {
+    identical(self, old self)
+  }
+
+  // Nobody pays twice for a charter, or loses anything but its price.
+  claim if old @ledger.has_charter(town) { identical(self, old self) }
+  claim @estate.layout == old @estate.layout and @fulfilled == old @fulfilled and @era == old @era
+  claim every other: Town {
+    @ledger.sacks(other) == (old @ledger).sacks(other)
+      and (other == town or @ledger.has_charter(other) == (old @ledger).has_charter(other))
+  }
+
+  price = @ledger.price()
+  if @ledger.has_charter(town) { return :already_bought }
+  if price != shown { return :price_changed(price) }
+  if price > @estate.rice() - reserved { return :too_poor(price) }
+  @estate.pay(price)
+  @ledger.grant_charter(town)
+  none
 }

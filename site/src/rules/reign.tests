@@ -22,3 +22,46 @@ test "a later decree isn't paid early, even if it's met" {
   reign.take_reward(:shortcut, Cord(126, 176))
   expect reign == Reign()
 }
+
+test "charters are sold once each and in any order, at twice the last price" {
+  var reign = Reign(), paid = List<Int>()
+  reign.estate.earn(12720)
+  for town in [Town.fern, :alder, :hazel, :cedar, :ginkgo, :bamboo, :elm, :dogwood] {
+    before = reign.estate.rice()
+    expect reign.buy_charter(town, reign.ledger.price()) is none
+    expect reign.buy_charter(town, reign.ledger.price()) == :already_bought
+    paid.push(before - reign.estate.rice())
+  }
+
+  expect paid == [50, 100, 200, 400, 800, 1600, 3200, 6400] and reign.estate.rice() == 0
+}
+
+test "a charter is refused for want of a sack, or at any price but its own" {
+  var reign = Reign()
+  reign.estate.earn(19)
+  expect reign.buy_charter(:elm, 50) == :too_poor(50)
+  reign.estate.earn(100)
+  before = copy reign
+  expect reign.buy_charter(:elm, each(0, 49, 100)) == :price_changed(50)
+  expect reign.buy_charter(:elm, 50, reserved: 100) == :too_poor(50) and reign == before
+}
+
+test "a save from before the towns has no charters" {
+  saved = "\{\"estate\":{json.encode(Reign().estate)},\"fulfilled\":5,\"era\":2}"
+  expect json.try_decode<Reign>(saved) == Reign { ..Reign(), fulfilled: 5, era: 2 }
+}
+
+test "a save is refused if a town has over 300 sacks, or has sacks without a charter" {
+  var reign = Reign()
+  reign.ledger.grant_charter(:elm)
+  (saved, elm) = (json.encode(reign), `{"has_charter":true,"sacks":0},`)
+  fed = json.decode<Reign>(saved.replace(elm, `{"has_charter":true,"sacks":300},`))
+  expect fed.ledger.sacks(:elm) == 300
+  bad = each(
+    `{"has_charter":true,"sacks":301},`,
+    `{"has_charter":true,"sacks":-1},`,
+    `{"has_charter":false,"sacks":1},`,
+    "",
+  )
+  expect json.try_decode<Reign>(saved.replace(elm, bad)) is none
+}
