@@ -213,3 +213,18 @@ test "two fingers bring nothing back from a game that another tab has ended" {
   put_down(player, Point {}, 2)
   expect player.changes(Layout.starter()) == [] and player.tab.is_disabled("Undo")
 }
+
+test "if another tab spends a stroke's refund between the two fingers, the stroke is left to Undo" {
+  player = Player()
+  player.tab.click("Clear")
+  slide(player, [52, 126])
+  var reign = player.saved()
+  expect reign.buy_charter(:hazel, 50) is none
+  player.save(reign)
+  put_down(player, Point {}, 2)
+  expect player.saved() == reign and player.tab.is_visible("Not enough rice")
+  reign.estate.earn(20)
+  player.save(reign)
+  player.tab.press("ctrl+z")
+  expect player.changes(Layout.starter()) == [] and player.text("#rice") == "0"
+}

@@ -112,17 +112,23 @@ fn remember(take before: Layout) {
 }
 
 pub fn undo_stroke() {
-  var wanted = saved_layout()
-  if @history.undo(edit wanted) { restore(wanted) }
+  var wanted = saved_layout(), stepped = copy @history
+  if stepped.undo(edit wanted) { restore(wanted, stepped) }
 }
 
 pub fn redo_stroke() {
-  var wanted = saved_layout()
-  if @history.redo(edit wanted) { restore(wanted) }
+  var wanted = saved_layout(), stepped = copy @history
+  if stepped.redo(edit wanted) { restore(wanted, stepped) }
 }
 
-fn restore(wanted: Layout) {
+// The rice that this needs may have gone on a charter, and then the history stays as it is too.
+fn restore(wanted: Layout, take its_history: undo.History<Layout>) {
   @slot.change(it => it.estate.restore(wanted))
+  if @layout != wanted {
+    return toasts.show("Not enough rice", kind: :warning, duration: 3s)
+  }
+
+  @history = its_history
   @is_mid_stroke = false
   @own_layout = @layout
 }
@@ -136,8 +142,7 @@ pub fn place_bookmark() {
 pub fn return_to_bookmark() {
   now = saved_layout()
   mark = @bookmark.take() else return
-  if mark.layout != now { restore(mark.layout) }
-  @history = mark.history
+  if mark.layout == now { @history = mark.history } else { restore(mark.layout, mark.history) }
 }
 
 pub fn survey_at_bookmark() -> Survey {

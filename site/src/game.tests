@@ -59,3 +59,32 @@ test "a tab that slept through a start over brings no old rice to the new game" 
   wait(3s)
   expect player.text("#rice") == "34"
 }
+
+fn buy_in_another_tab(player: Player, is_heard: Bool) {
+  var reign = player.saved()
+  expect reign.buy_charter(:hazel, 50) is none
+  player.save(reign, is_heard: is_heard)
+}
+
+test "an Undo or a Redo that the store can't pay for changes nothing, and works once it can" {
+  set_time_limit(2m)
+  (step, is_heard) = (each("Undo", "Redo"), each(true, false))
+  player = Player()
+  player.tab.click("Clear")
+  player.click(126)
+  if step == "Redo" {
+    player.tab.click("Granary")
+    player.click(126)
+    player.tab.click("Undo")
+  }
+
+  buy_in_another_tab(player, is_heard)
+  var reign = player.saved()
+  for _ in 0..2 { player.tab.click(step) }
+  expect player.tab.is_visible("Not enough rice") and player.saved() == reign
+  expect player.tab.is_enabled("Undo") and player.tab.is_enabled("Redo") == (step == "Redo")
+  reign.estate.earn(20)
+  player.save(reign)
+  player.tab.click(step)
+  expect player.layout() == Layout.starter() and player.text("#rice") == "0"
+}

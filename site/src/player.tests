@@ -104,7 +104,15 @@ pub fn Player.pieces(self, plots: [Plot]) -> List<Piece> {
 
 // Saves a game on this land, as another tab would.
 pub fn Player.load(self, layout: Layout, is_heard: Bool = true) {
-  @tab.store(:local, "paddies", json.encode(Reign { estate: Estate(layout) }), is_heard: is_heard)
+  @save(Reign { estate: Estate(layout) }, is_heard: is_heard)
+}
+
+pub fn Player.save(self, reign: Reign, is_heard: Bool = true) {
+  @tab.store(:local, "paddies", json.encode(reign), is_heard: is_heard)
+}
+
+pub fn Player.saved(self) -> Reign {
+  json.decode<Reign>(@tab.stored(:local, "paddies") else return Reign())
 }
 
 // Every plot has something to lose, so any use of Clear shows.
