@@ -56,6 +56,7 @@ h1 { font-size: 1.6rem; line-height: 1.05 }
   user-select: none;
   cursor: grab;
   outline-offset: 8px;
+  scroll-margin: 1rem;
   box-shadow: 0 0 0 2px var(--gold), 0 0 0 7px #3a2a22, 0 8px 28px 6px rgb(40 25 10 / 0.3);
 }
 

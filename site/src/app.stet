@@ -3,6 +3,7 @@ import widgets/toasts
 import widgets/tooltips
 import ./board { Board }
 import ./bustle
+import ./charters
 import ./clock
 import ./commands
 import ./fingers
@@ -16,12 +17,14 @@ import ./panels/inspector { Inspector }
 import ./panels/rings { Rings }
 import ./panels/scroll { Scroll }
 import ./panels/toolbar { Toolbar }
+import ./panels/towns { Towns }
 import ./panels/waiting { Waiting }
 import ./rules/carriers { Traffic }
 import ./rules/decrees { Decree }
 import ./rules/estate { Estate }
 import ./rules/land { Plot }
 import ./rules/layout { Layout }
+import ./rules/ledger { Ledger }
 import ./rules/reign { Reign }
 
 // The claims here cover every handler and task of the page, including any that's added later.
@@ -33,6 +36,7 @@ claim never uses Storage.set except [
   game.clear,
   game.earn,
   game.take_reward,
+  game.buy_charter,
   game.undo_stroke,
   game.redo_stroke,
   game.return_to_bookmark,
@@ -62,6 +66,12 @@ claim never uses Traffic.advance except [bustle.beat]
 
 claim before game.earn(sacks) { sacks == bustle.deliveries.sum(it => Int(it.sacks)) }
 claim before Estate.earn(_, sacks) { was_delivered(sacks) or Decree.progress returned _ }
+
+// A charter is granted and paid for only by a sale, and the price is the one that was asked for.
+claim never uses Reign.buy_charter except [charters.buy]
+claim never uses Ledger.grant_charter except [Reign.buy_charter]
+claim never uses Estate.pay except [Reign.buy_charter]
+claim before Estate.pay(_, sacks) { charters.buy(shown: sacks) called }
 
 // A tab has to have found that it has the clock before it moves the carriers.
 claim before Traffic.advance(_, _) { clock.is_still_ours returned true }
@@ -100,6 +110,7 @@ view Page() {
     <aside>
       <Scroll/>
       <Inspector/>
+      <Towns/>
       <Drift/>
       <Rings/>
     </aside>

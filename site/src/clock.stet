@@ -5,6 +5,7 @@ import browser
 import json { Json }
 import page
 import storage
+import ./charters
 import ./game
 import ./rules/carriers { Traffic }
 
@@ -34,6 +35,11 @@ pub fn take_over() {
   game.read_again()
 }
 
+fn hear_use() {
+  charters.note_offers()
+  take_over()
+}
+
 pub fn give_up() {
   if is_still_ours() { @holder.set(nobody) }
 }
@@ -51,9 +57,9 @@ task follow_the_player {
   take_over()
 
   // These are captured, since a dialog keeps its keys to itself. A screen reader may only click.
-  window.on_pointerdown(_ => take_over(), capture: true)
-  window.on_click(_ => take_over(), capture: true)
-  window.on_keydown(_ => take_over(), capture: true)
+  window.on_pointerdown(_ => hear_use(), capture: true)
+  window.on_click(_ => hear_use(), capture: true)
+  window.on_keydown(_ => hear_use(), capture: true)
   document.on_visibilitychange(_ => if Window.is_visible() { take_over() })
   window.on_pagehide(_ => give_up())
 }

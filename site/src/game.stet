@@ -7,8 +7,9 @@ import ./rules/decrees { Decree }
 import ./rules/estate { Refusal }
 import ./rules/land { Plot }
 import ./rules/layout { Layout, Piece }
-import ./rules/reign { Reign }
+import ./rules/reign { NoSale, Reign }
 import ./rules/survey { Survey }
+import ./rules/towns { Town }
 import ./rules/trade { Trade }
 import ./rules/twins
 
@@ -19,6 +20,7 @@ pub live rice = @slot.value.estate.rice()
 pub live fulfilled = @slot.value.fulfilled
 pub live decree = @slot.value.decree()
 pub live era = @slot.value.era
+pub live ledger = @slot.value.ledger
 pub live survey = Survey(@layout)
 pub live trade = Trade(@layout)
 pub live twin_lanes = twins.find(@survey)
@@ -76,6 +78,10 @@ pub fn earn(sacks: Size) {
 }
 
 pub fn take_reward(asked: Decree, cord: Cord?) { @slot.change(it => it.take_reward(asked, cord)) }
+
+pub fn buy_charter(town: Town, shown: Size, reserved: Size) -> NoSale? {
+  @slot.change(it => it.buy_charter(town, shown, reserved: reserved))
+}
 
 pub fn start_over() {
   @slot.change(it => it = Reign { ..Reign(), era: it.era + 1 })
@@ -147,4 +153,8 @@ pub fn return_to_bookmark() {
 
 pub fn survey_at_bookmark() -> Survey {
   if @bookmark is some(mark) and mark.layout != @layout { Survey(mark.layout) } else { @survey }
+}
+
+pub fn refund_since_bookmark() -> Size {
+  if @bookmark is some(mark) { max(mark.layout.cost() - @own_layout.cost(), 0) } else { 0 }
 }

@@ -141,6 +141,16 @@ pub fn cancel(event: PointerEvent) {
 
 pub fn leave() { @hovered = none }
 
+// For a button that glides to a plot. On a phone, this may scroll the land under the pointer.
+pub fn travel_to(target: Plot, event: PointerEvent) {
+  claim never uses Storage
+
+  leave()
+  viewpoint.glide_to_plot(target)
+  @glided_at = event.time_stamp
+  Window.scroll_into_view("land")
+}
+
 // The wheel pulls on the middle of the disk, so that it moves as far wherever the mouse is.
 pub fn scroll(event: PointerEvent) {
   claim never uses Storage

@@ -9,6 +9,7 @@ import ./rules/estate { Estate }
 import ./rules/land { Plot }
 import ./rules/layout { Layout, Piece, is_spring }
 import ./rules/reign { Reign }
+import ./rules/towns { Town }
 
 // A tab, with a camera that's kept where the page's own should be.
 pub data Player { tab: BrowserTab, camera: Camera }
@@ -127,3 +128,6 @@ pub fn Player.changes(self, before: Layout) -> List<Plot> {
   layout = @layout()
   land.plots.filter(plot => layout.at(plot) != before.at(plot))
 }
+
+// The button that sells a town's charter.
+pub fn offer(town: Town) -> Text { css("#town-{town.name} .offer") }

@@ -1,6 +1,8 @@
-// The lands that the towns are tried on.
+// The lands and games that the towns are tried on.
+import ./estate { Estate }
 import ./land
 import ./layout { Layout, is_spring }
+import ./reign { Reign }
 import ./towns { Town }
 
 // What the sixth decree asks for. One of its granaries is Alder's market.
@@ -22,7 +24,16 @@ pub fn two_markets() -> Layout {
 // Every gate has a market, and the rest is lanes from some ring outward.
 pub fn paved(from_ring: Int = 1) -> Layout {
   var layout = Layout.empty()
-  layout.put_all(:lane, land.plots.filter(plot => not is_spring(plot) and land.ring(plot) >= from_ring))
+  layout.put_all(
+    :lane,
+    land.plots.filter(plot => not is_spring(plot) and land.ring(plot) >= from_ring),
+  )
   layout.put_all(:granary, Town.all.map(town => town.gate))
   layout
+}
+
+pub fn game_on(layout: Layout, rice: Size) -> Reign {
+  var estate = Estate(layout)
+  estate.earn(rice - estate.rice())
+  Reign { estate }
 }

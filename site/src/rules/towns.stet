@@ -1,4 +1,5 @@
-// The eight towns beyond the border. Each trades through its gate, which is a plot in the last ring.
+// The eight towns beyond the border. Each trades through its gate, which is a plot in the last
+// ring.
 import ./land { Plot }
 import ./layout { Layout }
 

@@ -1,0 +1,64 @@
+// The eight towns, and what each needs next.
+import icons { Icon }
+import ../charters
+import ../game
+import ../hand
+import ../rules/ledger { appetite }
+import ../rules/towns { Town }
+
+pub view Towns() {
+  <section class="sheet" aria-labelledby="towns-title">
+    <header><h2 id="towns-title">"Towns"</h2></header>
+    <ul>
+      for town in Town.all { <Row town={town}/> }
+    </ul>
+  </section>
+}
+
+view Row(town: Town) {
+  <li
+    id="town-{town.name}"
+    tabindex="-1"
+    on.pointerdown={charters.explain_if_gone(town)}
+    on.keydown={charters.explain_if_gone(town)}
+  >
+    <button
+      class="icon"
+      aria-label="Glide to {town.label}"
+      data-tip="Glide to {town.label}"
+      on.click={hand.travel_to(town.gate, event)}
+    >
+      <Icon name={icons.map_pin}/>
+    </button>
+    <strong>{town.label}</strong>
+    if game.ledger.has_charter(town) {
+      <span class="sacks">"{game.ledger.sacks(town)} of {appetite}"</span>
+    } else {
+      <Offer town={town}/>
+    }
+  </li>
+}
+
+view Offer(town: Town) {
+  live price = game.ledger.price().with_commas()
+
+  // The price may change between a press and its click. A screen reader's click has no press.
+  var price_pressed: Size? = none
+
+  <button
+    class="offer small"
+    class.too-dear={game.ledger.price() > game.rice}
+    aria-label="Buy for {@price}: {town.label}'s charter"
+    on.pointerdown={@price_pressed = charters.price_in_sight}
+    on.keydown={if not event.repeat { @price_pressed = charters.price_in_sight }}
+    on.pointercancel={@price_pressed = none}
+    on.blur={@price_pressed = none}
+    on.click={charters.buy(
+      town,
+      @price_pressed.take() else charters.price_in_sight,
+      event.time_stamp,
+    )}
+  >
+    "Buy for {@price}"
+  </button>
+}
