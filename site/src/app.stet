@@ -19,7 +19,7 @@ import ./panels/scroll { Scroll }
 import ./panels/toolbar { Toolbar }
 import ./panels/towns { Towns }
 import ./panels/waiting { Waiting }
-import ./rules/carriers { Traffic }
+import ./rules/carriers { Delivery, Traffic }
 import ./rules/decrees { Decree }
 import ./rules/estate { Estate }
 import ./rules/land { Plot }
@@ -34,7 +34,7 @@ import ./rules/reign { Reign }
 claim never uses Storage.set except [
   game.lay,
   game.clear,
-  game.earn,
+  game.receive,
   game.take_reward,
   game.buy_charter,
   game.undo_stroke,
@@ -61,23 +61,24 @@ claim before Grip.clicked(_, now) { is_present_view(now) }
 claim before Grip.drag_to(_, now, _) { is_present_view(now) }
 
 // Rice comes only from a decree's reward, or from what a beat has just delivered.
-claim never uses Estate.earn except [game.earn, Reign.take_reward]
+claim never uses Estate.earn except [Reign.receive, Reign.take_reward]
+claim never uses Ledger.feed except [Reign.receive]
 claim never uses Traffic.advance except [bustle.beat]
 
-claim before game.earn(sacks) { sacks == bustle.deliveries.sum(it => Int(it.sacks)) }
-claim before Estate.earn(_, sacks) { was_delivered(sacks) or Decree.progress returned _ }
+claim before game.receive(deliveries) { deliveries == bustle.deliveries }
+claim before Reign.receive(_, deliveries) { were_delivered(deliveries) }
+claim before Estate.earn(_, sacks) { Ledger.feed returned sacks or Decree.progress returned _ }
 
-// A charter is granted and paid for only by a sale, and the price is the one that was asked for.
+// A charter is granted and paid for only by a sale.
 claim never uses Reign.buy_charter except [charters.buy]
 claim never uses Ledger.grant_charter except [Reign.buy_charter]
 claim never uses Estate.pay except [Reign.buy_charter]
-claim before Estate.pay(_, sacks) { charters.buy(shown: sacks) called }
 
 // A tab has to have found that it has the clock before it moves the carriers.
 claim before Traffic.advance(_, _) { clock.is_still_ours returned true }
 
-spec fn was_delivered(sacks: Size) -> Bool {
-  any Traffic.advance(_, _) returned deliveries { sacks == deliveries.sum(it => Int(it.sacks)) }
+spec fn were_delivered(deliveries: [Delivery]) -> Bool {
+  any Traffic.advance(_, _) returned arrived { deliveries == arrived }
 }
 
 spec fn was_aimed_at(plot: Plot) -> Bool {

@@ -3,6 +3,8 @@ import ./clock
 import ./fingers
 import ./game
 import ./rules/carriers { Delivery, Traffic, beats_a_minute }
+import ./rules/ledger
+import ./rules/towns { Town }
 
 // A hidden tab gets no frames, so a longer gap than this counts as this many seconds.
 const longest_frame = 0.5
@@ -18,7 +20,9 @@ pub var deliveries = List<Delivery>()
 // The beats that have passed. Its fraction is how far through their step the carriers are.
 pub var beats = 0.0
 
-pub live sacks_a_minute = carriers.sacks_a_minute(game.survey)
+live hungry = Town.all.filter(town => game.ledger.is_hungry(town))
+
+pub live sacks_a_minute = ledger.store_rate(game.survey, @hungry)
 
 pub fn toggle_pause() { @is_paused = not @is_paused }
 
@@ -58,6 +62,5 @@ fn beat(now: F64) {
   arrived = @traffic.advance(survey)
   clock.keep_traffic(@traffic)
   @deliveries = arrived
-  sacks = @deliveries.sum(delivery => Int(delivery.sacks))
-  if sacks > 0 { game.earn(sacks) }
+  if not @deliveries.is_empty() { game.receive(@deliveries) }
 }

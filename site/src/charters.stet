@@ -3,7 +3,7 @@ import widgets/toasts
 import ./fingers
 import ./game
 import ./rules/ledger { Ledger }
-import ./rules/reign { NoSale }
+import ./rules/reign { NoSale, Reign }
 import ./rules/towns { Town }
 
 // A tab that slept catches up as soon as it's used, and redraws its prices before a button hears

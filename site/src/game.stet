@@ -2,6 +2,7 @@
 import storage
 import extra/undo
 import widgets/toasts
+import ./rules/carriers { Delivery }
 import ./rules/cord { Cord }
 import ./rules/decrees { Decree }
 import ./rules/estate { Refusal }
@@ -72,9 +73,9 @@ pub fn clear(plot: Plot) {
 }
 
 // A tab that slept may not have heard that its game is over.
-pub fn earn(sacks: Size) {
+pub fn receive(deliveries: [Delivery]) {
   grown_in = @era
-  @slot.change(it => if it.era == grown_in { it.estate.earn(sacks) })
+  @slot.change(it => if it.era == grown_in { it.receive(deliveries) })
 }
 
 pub fn take_reward(asked: Decree, cord: Cord?) { @slot.change(it => it.take_reward(asked, cord)) }

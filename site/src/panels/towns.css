@@ -3,7 +3,7 @@ ul { margin: 0; padding: 0; list-style: none }
 /* Rows keep their height, so that no button moves under a press when another tab's news comes. */
 li {
   display: grid;
-  grid-template: "glide name deal" 1.5rem "glide need need" 1.05rem / auto minmax(0, 1fr) auto;
+  grid-template: "glide name deal" 1.5rem "glide need rate" 1.05rem / auto minmax(0, 1fr) auto;
   align-items: center;
   column-gap: 0.5rem;
   margin: 0;
@@ -23,7 +23,9 @@ li {
   border-radius: 50%;
 }
 
-.sacks { grid-area: deal }
+small { color: var(--muted-foreground); font-size: 0.75rem }
+.sacks { grid-area: deal; text-align: end }
+.rate { grid-area: rate; text-align: end }
 .offer { grid-area: 1 / 3 / 3; min-width: 5.6rem; height: 2rem; min-height: 0; padding: 0 0.3rem; font-size: 0.75rem }
 .offer:not(.too-dear) { border-color: var(--primary); color: var(--primary-text) }
 .too-dear { color: var(--muted-foreground) }

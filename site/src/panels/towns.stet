@@ -16,6 +16,8 @@ pub view Towns() {
 }
 
 view Row(town: Town) {
+  live rate = ledger.town_rate(game.survey, town)
+
   <li
     id="town-{town.name}"
     tabindex="-1"
@@ -33,6 +35,9 @@ view Row(town: Town) {
     <strong>{town.label}</strong>
     if game.ledger.has_charter(town) {
       <span class="sacks">"{game.ledger.sacks(town)} of {appetite}"</span>
+      if game.ledger.is_hungry(town) {
+        <small class="rate">"+{@rate.with_commas()} a minute"</small>
+      }
     } else {
       <Offer town={town}/>
     }

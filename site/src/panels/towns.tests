@@ -1,6 +1,8 @@
+import json
 import test_tabs { css, wait }
 import ../player { Player, all_hedges, offer }
-import ../rules/samples { game_on, long_lanes }
+import ../rules/reign { Reign }
+import ../rules/samples { game_on, long_lanes, with_town }
 
 with test_tabs
 
@@ -30,4 +32,61 @@ test "on a phone the button brings the land into sight, and a second tap on that
   expect player.tab.bounding_box(css("#land")).y >= 0.0
   player.tab.tap(css("#land"))
   expect player.changes(all_hedges()) == []
+}
+
+// Opens a game from its saved text, and leaves it running.
+fn opening(saved: Str) -> Player {
+  player = Player.unpaused()
+  player.tab.store(:local, "paddies", saved)
+  player.tab.reload()
+  player
+}
+
+test "a save from before the towns has no charters, and earns as it did" {
+  set_time_limit(2m)
+  estate = json.encode(game_on(long_lanes(), 100).estate)
+  var player = opening("\{\"estate\":{estate},\"fulfilled\":0,\"era\":0}")
+  expect player.tab.texts(css(".offer")) == ["Buy for 50"; 8] and player.text("#rate") == "+27"
+  wait(30s)
+  expect player.text("#rice") == "112"
+  player.hover(296)
+  expect player.text("#piece") == "Alder's market"
+  expect player.text("#report").ends_with("No road leads to another market.")
+  player.tab.click("Glide to Elm")
+  player.arrive(470)
+  expect player.text("#piece") == "Elm's gate" and player.layout() == long_lanes()
+}
+
+test "a chartered town takes its market's rice, and keeps it whatever becomes of the market" {
+  set_time_limit(3m)
+  player = opening(json.encode(Reign { ..game_on(long_lanes(), 100), fulfilled: 8 }))
+  for town in [Town.alder, :bamboo] { player.tab.click(offer(town)) }
+  expect player.tab.is_visible("That takes 100 sacks of rice, and you have 50.")
+  expect player.tab.texts(css(".offer")) == ["Buy for 100"; 7]
+  figures = "#rice, #rate, #town-alder .sacks, #town-alder .rate"
+  expect player.text(figures) == "50 | +13 | 0 of 300 | +13 a minute"
+  wait(30s)
+  expect player.text(figures) == "56 | +13 | 6 of 300 | +13 a minute"
+  expect player.text("#progress") == "27 of 600 a minute"
+
+  player.tab.press("p")
+  player.tab.click("Glide to Alder")
+  for key in ["8", "enter"] { player.tab.press(key) }
+  expect player.pieces([296]) == [:meadow] and player.text(".sacks") == "6 of 300"
+  player.tab.click("Undo")
+  expect player.pieces([296]) == [:granary] and player.text(".sacks") == "6 of 300"
+  player.tab.reload()
+  player.tab.press("p")
+  player.tab.click("Granary")
+  player.click(127)
+  expect player.text(figures) == "31 | +27 | 6 of 300 | +0 a minute"
+}
+
+test "once a town is fed, the rest of that load and all later ones go to the store" {
+  set_time_limit(2m)
+  player = opening(json.encode(with_town(game_on(long_lanes(), 100), :alder, 299)))
+  wait(6s)
+  expect player.text("#rice, #rate, .sacks, .rate") == "103 | +27 | 300 of 300"
+  wait(9s)
+  expect player.text("#rice, .sacks") == "107 | 300 of 300"
 }

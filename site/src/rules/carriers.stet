@@ -123,16 +123,23 @@ fn Carrier.is_stranded(self, survey: Survey) -> Bool {
 }
 
 // What the whole land delivers in a minute if nothing is changed, to the nearest sack.
-pub fn sacks_a_minute(survey: Survey) -> Int {
-  math.sum_of(survey.villages, village => village_rate(village, survey)).round().to_int_clamped()
+pub fn sacks_a_minute(survey: Survey) -> Int { sacks_a_minute_to(survey, _ => true) }
+
+// The same, for just some of the granaries.
+pub fn sacks_a_minute_to(survey: Survey, is_counted: fn(Plot) -> Bool) -> Int {
+  math
+    .sum_of(survey.villages, village => village_rate(village, survey, is_counted))
+    .round()
+    .to_int_clamped()
 }
 
-fn village_rate(village: Village, survey: Survey) -> F64 {
+fn village_rate(village: Village, survey: Survey, is_counted: fn(Plot) -> Bool) -> F64 {
   var sacks = 0, longest = 0
   for at, load in village.loads() {
-    steps = survey.roads.count(village.hamlets[at]) else continue
+    way = survey.roads.way(village.hamlets[at]) else continue
+    steps = way.size - 1
     if load > 0 { longest = max(longest, steps) }
-    sacks += load
+    if is_counted(way[steps]) { sacks += load }
   }
 
   // A trip is the way there, the way back and a beat of rest.

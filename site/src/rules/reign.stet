@@ -1,10 +1,11 @@
 // A whole game, as it's saved.
 import json { Json }
+import ./carriers { Delivery }
 import ./cord { Cord }
 import ./decrees { Decree }
 import ./estate { Estate }
 import ./layout { Layout }
-import ./ledger { Ledger }
+import ./ledger { Ledger, has_been_offered, sacks_at, total }
 import ./survey { Survey }
 import ./towns { Town }
 
@@ -72,4 +73,29 @@ pub fn Reign.buy_charter(edit self, town: Town, shown: Size, reserved: Size = 0)
   @estate.pay(price)
   @ledger.grant_charter(town)
   none
+}
+
+// Shares what the carriers have handed over between the towns and the store.
+pub fn Reign.receive(edit self, deliveries: [Delivery]) {
+  spec delivered = deliveries.sum(it => Int(it.sacks))
+
+  claim every town: Town {
+    has_been_offered(old @ledger, @ledger, town, deliveries.sum(it => sacks_at(it, town)))
+  }
+
+  // No sack is lost or counted twice, and nobody ends up with less.
+  claim @estate.rice() + total(@ledger) == old @estate.rice() + total(old @ledger) + delivered
+  claim @estate.rice() >= old @estate.rice()
+  claim every town: Town { @ledger.sacks(town) >= (old @ledger).sacks(town) }
+  claim @estate.layout == old @estate.layout and @fulfilled == old @fulfilled and @era == old @era
+
+  // With no charters, it all goes to the store.
+  claim if (every town: Town { not (old @ledger).has_charter(town) }) {
+    @estate.rice() == old @estate.rice() + delivered
+  }
+
+  for delivery in deliveries {
+    rest = @ledger.feed(delivery)
+    @estate.earn(rest)
+  }
 }

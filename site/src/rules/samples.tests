@@ -1,4 +1,5 @@
 // The lands and games that the towns are tried on.
+import ./carriers { Delivery }
 import ./estate { Estate }
 import ./land
 import ./layout { Layout, is_spring }
@@ -36,4 +37,11 @@ pub fn game_on(layout: Layout, rice: Size) -> Reign {
   var estate = Estate(layout)
   estate.earn(rice - estate.rice())
   Reign { estate }
+}
+
+// The same game, in which a town has a charter and has had some rice.
+pub fn with_town(take reign: Reign, town: Town, sacks: Size) -> Reign {
+  reign.ledger.grant_charter(town)
+  reign.receive([Delivery { granary: town.gate, sacks }])
+  reign
 }
