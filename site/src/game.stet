@@ -7,6 +7,7 @@ import ./rules/cord { Cord }
 import ./rules/decrees { Decree }
 import ./rules/estate { Refusal }
 import ./rules/land { Plot }
+import ./rules/lanterns
 import ./rules/layout { Layout, Piece }
 import ./rules/reign { NoSale, Reign }
 import ./rules/survey { Survey }
@@ -24,6 +25,8 @@ pub live era = @slot.value.era
 pub live ledger = @slot.value.ledger
 pub live survey = Survey(@layout)
 pub live trade = Trade(@layout)
+pub live lit = Town.all.filter(town => lanterns.is_lit(@ledger, @trade, town))
+pub live is_festival = lanterns.is_festival(@ledger, @trade)
 pub live twin_lanes = twins.find(@survey)
 
 var history = undo.History<Layout>.new(max_steps: 200)

@@ -3,12 +3,19 @@ import icons { Icon }
 import ../charters
 import ../game
 import ../hand
+import ../rules/lanterns
 import ../rules/ledger { appetite }
 import ../rules/towns { Town }
 
 pub view Towns() {
   <section class="sheet" aria-labelledby="towns-title">
-    <header><h2 id="towns-title">"Towns"</h2></header>
+    <header>
+      <h2 id="towns-title">"Towns"</h2>
+      <span id="lanterns" role="status" class={if game.is_festival { "festival" } else { "muted" }}>
+        if game.is_festival { "Festival! " }
+        "{game.lit.size} of {Town.all.size} lanterns"
+      </span>
+    </header>
     <ul>
       for town in Town.all { <Row town={town}/> }
     </ul>
@@ -17,6 +24,7 @@ pub view Towns() {
 
 view Row(town: Town) {
   live rate = ledger.town_rate(game.survey, town)
+  live is_served = town.has_market(game.layout) and game.survey.carriers_to(town.gate) > 0
 
   <li
     id="town-{town.name}"
@@ -32,12 +40,15 @@ view Row(town: Town) {
     >
       <Icon name={icons.map_pin}/>
     </button>
-    <strong>{town.label}</strong>
-    if game.ledger.has_charter(town) {
+    <strong><span class="lantern" class.lit={game.lit.has(town)}></span>{town.label}</strong>
+    <small class="need">
+      {lanterns.next_need(game.ledger, game.trade, town, @is_served).words()}
+    </small>
+    if game.ledger.is_fed(town) {
+      <span class="sacks">"Fed with {appetite}"</span>
+    } else if game.ledger.has_charter(town) {
       <span class="sacks">"{game.ledger.sacks(town)} of {appetite}"</span>
-      if game.ledger.is_hungry(town) {
-        <small class="rate">"+{@rate.with_commas()} a minute"</small>
-      }
+      <small class="rate">"+{@rate.with_commas()} a minute"</small>
     } else {
       <Offer town={town}/>
     }

@@ -2,7 +2,7 @@ import json
 import test_tabs { css, wait }
 import ../player { Player, all_hedges, offer }
 import ../rules/reign { Reign }
-import ../rules/samples { game_on, long_lanes, with_town }
+import ../rules/samples { all_fed, game_on, long_lanes, paved, two_markets, with_town }
 
 with test_tabs
 
@@ -68,6 +68,7 @@ test "a chartered town takes its market's rice, and keeps it whatever becomes of
   wait(30s)
   expect player.text(figures) == "56 | +13 | 6 of 300 | +13 a minute"
   expect player.text("#progress") == "27 of 600 a minute"
+  expect player.tab.texts(css(".need"))[..2] == ["Needs more rice", "Needs a charter"]
 
   player.tab.press("p")
   player.tab.click("Glide to Alder")
@@ -80,13 +81,71 @@ test "a chartered town takes its market's rice, and keeps it whatever becomes of
   player.tab.click("Granary")
   player.click(127)
   expect player.text(figures) == "31 | +27 | 6 of 300 | +0 a minute"
+  expect player.text("#town-alder .need") == "Needs carriers"
 }
 
 test "once a town is fed, the rest of that load and all later ones go to the store" {
   set_time_limit(2m)
   player = opening(json.encode(with_town(game_on(long_lanes(), 100), :alder, 299)))
   wait(6s)
-  expect player.text("#rice, #rate, .sacks, .rate") == "103 | +27 | 300 of 300"
+  expect player.text("#rice, #rate, .sacks, .rate") == "103 | +27 | Fed with 300"
   wait(9s)
-  expect player.text("#rice, .sacks") == "107 | 300 of 300"
+  expect player.text("#rice, .sacks") == "107 | Fed with 300"
+  expect player.text("#lanterns, #town-alder .need")
+    == "0 of 8 lanterns | Needs a road to a fed town"
+}
+
+test "two fed towns have their lanterns lit just while a road joins them" {
+  set_time_limit(2m)
+  player = Player()
+  alder_fed = with_town(game_on(two_markets(), 100), :alder, 300)
+  player.save(with_town(alder_fed, :bamboo, 299))
+  expect player.text("#lanterns, strong:has(.lit)") == "0 of 8 lanterns"
+  player.save(with_town(alder_fed, :bamboo, 300))
+  expect player.text("#lanterns, strong:has(.lit)") == "2 of 8 lanterns | Alder | Bamboo"
+  player.tab.click("Clear")
+  player.click(26)
+  expect player.text("#lanterns, strong:has(.lit)") == "0 of 8 lanterns"
+  player.tab.click("Undo")
+  expect player.text("#lanterns, strong:has(.lit)") == "2 of 8 lanterns | Alder | Bamboo"
+}
+
+test "the festival lasts just while all eight are lit and all are joined" {
+  set_time_limit(2m)
+  var player = Player()
+  player.tab.click("Glide to Alder")
+  player.arrive(296)
+  for (ring, count) in [(1, 10), (4, 22)] {
+    player.save(all_fed(paved(from_ring: ring)))
+    expect player.text("#lanterns") == "Festival! 8 of 8 lanterns"
+    expect player.tab.texts(css(".need")) == ["Lit, and joined to all"; 8]
+    expect player.text("#report").ends_with("is Bamboo's, {count} steps away.")
+  }
+
+  var reign = player.saved()
+  reign.estate.clear(62)
+  player.save(reign)
+  expect player.text("#lanterns, #town-alder .need")
+    == "8 of 8 lanterns | Lit. Needs a road to Cedar"
+}
+
+test "on any screen, the words in a town's row keep to their places" {
+  set_time_limit(2m)
+  player = Player()
+  var layout = paved()
+  layout.put(Town.dogwood.gate, :lane)
+  var reign = with_town(game_on(layout, 30), :dogwood, 299)
+  for town in [Town.alder, :cedar, :elm, :fern, :ginkgo, :hazel] {
+    reign = with_town(reign, town, 300)
+  }
+
+  player.save(reign)
+  for (width, height) in [(1280, 800), (1024, 700), (844, 390), (390, 800), (320, 568)] {
+    player.tab.resize(width, height)
+    for town in [Town.alder, :bamboo, :dogwood] {
+      for part in ["", "strong", ".need"] {
+        expect not player.tab.overflows_horizontally(css("#town-{town.name} {part}"))
+      }
+    }
+  }
 }

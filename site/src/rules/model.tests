@@ -1,10 +1,14 @@
-// A slow, plain version of README.md's rules for water, ducks and villages, to compare the game
-// with on crowded land. It uses the chart, but none of the game's own searches.
+// A slow, plain version of README.md's rules for water, ducks, villages and trade, to compare the
+// game with on crowded land. It uses the chart, but none of the game's own searches.
 import random
 import ./decrees { Decree }
 import ./land { Plot, neighbors, plots }
+import ./lanterns
 import ./layout { Layout, Piece, is_spring }
+import ./samples
 import ./survey { Survey }
+import ./towns { Town }
+import ./trade { Trade }
 
 // The plots that can be reached from the seeds over open plots, each with the steps that it takes.
 fn reach(seeds: [Plot], is_open: fn(Plot) -> Bool, most: Int = 999) -> Map<Plot, Int> {
@@ -125,4 +129,32 @@ test "the decrees count what they say that they do" (seed: u32) {
   expect Decree.ducks.progress(survey, none) == min(model.ducks.size, 1)
   expect Decree.outpost.progress(survey, none) == min(largest(outposts.map(land.ring)), 5)
   expect Decree.park.progress(survey, none) == min(largest(parks), 5)
+}
+
+test "trade roads, lanterns and the festival agree with the plain rules" (seed: u32) {
+  var rng = random.new(seed), layout = samples.paved()
+  for _ in 0..rng.below(250) {
+    plot = Plot(rng.below(land.plot_count))
+    if not is_spring(plot) { layout.put(plot, Piece.all[rng.below(Piece.all.size)]) }
+  }
+
+  var reign = samples.game_on(layout, 30)
+  fed = Town.all.filter(town => seed % 2 == 0 or (seed >> Int(town)) % 3 > 0)
+  for town in Town.all {
+    reign = samples.with_town(reign, town, if fed.has(town) { 300 } else { 299 })
+  }
+
+  (trade, markets) = (Trade(layout), Town.all.filter(town => layout.at(town.gate) == :granary))
+  var are_all_joined = true
+  for town in Town.all {
+    walk = reach([town.gate], plot => layout.at(plot) is :lane | :bridge | :hamlet | :granary)
+    joined = markets.filter(other => markets.has(town) and other != town and walk.has(other.gate))
+    expect trade.nearest(town).map(road => (Int(road.way.size) - 1, Text(road.to.label)))
+      == joined.map(other => (walk[other.gate], Text(other.label))).min()
+    expect lanterns.is_lit(reign.ledger, trade, town)
+      == (fed.has(town) and joined.any(other => fed.has(other)))
+    if joined.size < 7 { are_all_joined = false }
+  }
+
+  expect lanterns.is_festival(reign.ledger, trade) == (fed.size == 8 and are_all_joined)
 }

@@ -77,8 +77,7 @@ fn about_waste(village: Village) -> Text {
 }
 
 fn about_granary(survey: Survey, plot: Plot) -> Text {
-  served =
-    land.plots.count(from => survey.load_of(from) > 0 and survey.roads.way(from)?.last() == plot)
+  served = survey.carriers_to(plot)
   "It's the nearest granary for {served.with_noun("carrier", "carriers")}."
 }
 

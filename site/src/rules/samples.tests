@@ -45,3 +45,9 @@ pub fn with_town(take reign: Reign, town: Town, sacks: Size) -> Reign {
   reign.receive([Delivery { granary: town.gate, sacks }])
   reign
 }
+
+pub fn all_fed(layout: Layout) -> Reign {
+  var reign = game_on(layout, 100)
+  for town in Town.all { reign = with_town(reign, town, 300) }
+  reign
+}

@@ -68,6 +68,11 @@ pub fn Survey.load_of(self, hamlet: Plot) -> Size {
   village.loads()[village.hamlets.find(hamlet) else return 0]
 }
 
+// How many carriers take their loads to this granary.
+pub fn Survey.carriers_to(self, granary: Plot) -> Size {
+  land.plots.count(from => @load_of(from) > 0 and @roads.way(from)?.last() == granary)
+}
+
 // Why something that's built isn't working.
 pub table Trouble | label: Str {
   dry             | "Dry"
