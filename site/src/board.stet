@@ -7,6 +7,7 @@ import ./draw/landscape
 import ./draw/life
 import ./draw/marks
 import ./draw/sprites { Sprites }
+import ./draw/townscape
 import ./game
 import ./hand
 import ./measuring
@@ -62,6 +63,8 @@ fn paint_life(easel: Easel) {
   }
 
   life.paint_carriers(easel, bustle.traffic, bustle.beats)
+  for town in game.lit { townscape.paint_lit_lantern(easel, town) }
+  townscape.paint_names(easel)
   marks.troubles(easel, game.survey)
   if measuring.stretched is some(cord) { marks.cord(easel, cord) }
   marks.signpost(easel)

@@ -8,6 +8,7 @@ import ./easel { Easel }
 import ./ground
 import ./scenery
 import ./sprites { Prop }
+import ./townscape
 
 // Tiles that are narrower than this many pixels are lost in the mist.
 const least_width = 1.5
@@ -18,11 +19,13 @@ pub fn paint(easel: Easel, survey: Survey, wilds: [Placed]) {
   var props = List<Prop>()
   for wild in wilds {
     brush = easel.brush_on(wild)
-    if brush.width < 2.0 * least_width { continue }
+    if brush.width < 2.0 * least_width or townscape.covers(wild) { continue }
     ground.paint_wild(brush, luck_of(wild))
     props.append(scenery.on_wild(brush, luck_of(wild)))
   }
 
+  townscape.paint_streets(easel)
+  props.append(townscape.buildings(easel))
   brushes = land.plots
     .map(plot => (plot, easel.brush(plot)))
     .filter(((_, brush)) => brush.width > least_width)

@@ -29,6 +29,11 @@ pub fn tag(easel: Easel, words: Str, at: Point, color: Str) {
   pen.fill_text(words, at.x, at.y + 0.5)
 }
 
+// The nearest pixel that's at least `margin` inside the rim.
+pub fn inside_rim(easel: Easel, at: Point, margin: F64) -> Point {
+  easel.lens.to_pixel(easel.lens.to_disk(at.x, at.y).limited_to(1.0 - margin / easel.lens.radius))
+}
+
 pub fn outline(easel: Easel, tile: Placed) {
   brush = easel.brush_on(tile)
   easel.pen.line_join = :round

@@ -10,10 +10,10 @@ import ./brush { Brush }
 import ./sprites { Prop, Sprite }
 
 // Buildings show on tiles that are this many pixels wide, and plants on the wider ones.
-const building_width = 5.0
+pub const building_width = 5.0
 const plant_width = 22.0
 
-const corners: List<(F64, F64)> = [(0.52, 0.52), (-0.52, 0.52), (-0.52, -0.52), (0.52, -0.52)]
+pub const corners: List<(F64, F64)> = [(0.52, 0.52), (-0.52, 0.52), (-0.52, -0.52), (0.52, -0.52)]
 
 // A prop at a point of the brush's tile.
 pub fn stand(brush: Brush, sprite: Sprite, x: F64, y: F64, size: F64 = 1.0) -> Prop {
@@ -22,7 +22,7 @@ pub fn stand(brush: Brush, sprite: Sprite, x: F64, y: F64, size: F64 = 1.0) -> P
 }
 
 // A prop whose foot is a little below the middle of the tile, so that it looks centered.
-fn stand_centered(brush: Brush, sprite: Sprite, size: F64, drop: F64) -> Prop {
+pub fn stand_centered(brush: Brush, sprite: Sprite, size: F64, drop: F64) -> Prop {
   prop = stand(brush, sprite, 0.0, 0.0, size: size)
   Prop { ..prop, at: prop.at + Point { y: drop * prop.width } }
 }

@@ -6,6 +6,10 @@ pub type Sprite =
   | house
   | granary
   | pagoda
+  | townhouse
+  | gateway
+  | lantern
+  | lit_lantern
   | tree
   | blossom
   | pine
@@ -48,6 +52,20 @@ fn layers_of(sprite: Sprite) -> List<(Text, Text)> {
       ("#33464f", eaves(21, -13) + eaves(17, -30) + eaves(13, -45)),
       ("#e0b243", "M-1.5-53L0-67 1.5-53Z" + oval(0, -57, 3, 2)),
     ]
+    :townhouse => [
+      (shadow, oval(2, 0, 19, 4)),
+      ("#fdf8ea", "M-14 0V-15H14V0ZM-10-17V-29H10V-17Z"),
+      ("#7a2f5f", "M-10 0V-9h8V0ZM3-4V-9h8v5ZM-6-21v-4h4v4ZM2-21v-4h4v4Z"),
+      ("#4a6472", "M-19-12L-11-19H11L19-12Q0-10-19-12ZM-16-27Q-9-30-7-37H7Q9-30 16-27Q0-25-16-27Z"),
+      ("#33464f", "M-8-36l-2-3H10l-2 3Z"),
+    ]
+    :gateway => [
+      ("#a23422", "M-11 2V-15h2.4V2ZM8.6 2V-15H11V2ZM-13-10v-1.8H13v1.8Z"),
+      ("#33464f", "M-17-17Q-10-16-8-20H8Q10-16 17-17Q14-13.5 0-14-14-13.5-17-17Z"),
+      ("#e0b243", "M-3-10v-4h6v4Z"),
+    ]
+    :lantern => [(Text(shadow), oval(1, 0, 8, 2)), ("#553826", "M-5 0L-1.2-4V-21h2.4V-4L5 0Z")] + paper_lantern("#7d6f68", "#9a8d84")
+    :lit_lantern => paper_lantern("#f0562f", "#ffe28a")
     :tree => crowned("#4f8a4b", "#6aa456")
     :blossom => crowned("#e79aa8", "#f7c6cc")
     :pine => [
@@ -112,6 +130,14 @@ fn crowned(dark: Str, light: Str) -> List<(Text, Text)> {
     ("#6b4a32", "M-2 0L-1-14H1L2 0Z"),
     (dark, oval(-6, -16, 8, 7) + oval(6, -16, 8, 7) + oval(0, -23, 9, 8)),
     (light, oval(-7, -18, 5, 4) + oval(-1, -25, 6, 5)),
+  ]
+}
+
+fn paper_lantern(paper: Str, heart: Str) -> List<(Text, Text)> {
+  [
+    ("#3a2a22", "M-5-19V-41H5V-19Z"),
+    (paper, oval(0, -30, 10, 9)),
+    (heart, oval(0, -30, 5, 8)),
   ]
 }
 

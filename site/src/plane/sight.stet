@@ -1,6 +1,7 @@
 // What a camera sees of the land and of the wilds round it.
 import math
 import ../rules/land { Plot }
+import ../rules/towns { Town }
 import ./camera { Camera }
 import ./disk { Isometry, Point }
 import ./placing { Placed }
@@ -11,7 +12,17 @@ pub const horizon = 5.9
 
 const frames: List<Isometry> = land.plots.map(plot => placing.follow(land.route_to(plot)).frame)
 
+const squares: List<Placed> = Town.all.map(town => placing.follow(land.route_to(town.gate)).across(:ahead))
+
 pub fn center_of(plot: Plot) -> Point { frames[plot].center() }
+
+// The wild tile just beyond a town's gate.
+pub fn square_of(town: Town) -> Placed { squares[Int(town)] }
+
+// From more than two steps or so, a town is too small to carry its name.
+pub fn is_distant(camera: Camera, town: Town) -> Bool {
+  camera.motion.apply(square_of(town).frame.center()).depth() > 2.3
+}
 
 // The motion that takes the middle tile to where the plot is seen.
 pub fn frame_of(camera: Camera, plot: Plot) -> Isometry { camera.motion.after(frames[plot]) }
