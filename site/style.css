@@ -40,6 +40,7 @@ h1 { font-size: 1.6rem; line-height: 1.05 }
 #rice { color: var(--primary-text) }
 
 .stage {
+  --disk-width: round(down, 100cqmin - 16px, 2px);
   grid-area: stage;
   position: relative;
   display: grid;
@@ -49,7 +50,7 @@ h1 { font-size: 1.6rem; line-height: 1.05 }
 
 .disk {
   position: relative;
-  width: round(down, 100cqmin - 16px, 2px);
+  width: var(--disk-width);
   aspect-ratio: 1;
   border-radius: 50%;
   touch-action: none;

@@ -16,6 +16,7 @@ import ./panels/guide { Guide }
 import ./panels/inspector { Inspector }
 import ./panels/rings { Rings }
 import ./panels/scroll { Scroll }
+import ./panels/signs { Signs }
 import ./panels/toolbar { Toolbar }
 import ./panels/towns { Towns }
 import ./panels/waiting { Waiting }
@@ -107,7 +108,7 @@ view Page() {
       </dl>
     </header>
     <Toolbar/>
-    <div class="stage"><Board/><Corners/></div>
+    <div class="stage"><Board/><Signs/><Corners/></div>
     <aside>
       <Scroll/>
       <Inspector/>
