@@ -3,6 +3,7 @@ import browser
 import ./bustle
 import ./draw/brush { Lens }
 import ./draw/easel { Easel }
+import ./draw/festival
 import ./draw/landscape
 import ./draw/life
 import ./draw/marks
@@ -49,6 +50,11 @@ fn paint_life(easel: Easel) {
   easel.wipe()
   life.paint_current(easel, game.survey, bustle.beats)
   life.paint_ducks(easel, game.survey, bustle.beats)
+  if game.is_festival {
+    time = if Window.matches_media("(prefers-reduced-motion: reduce)") { 0.0 } else { bustle.beats }
+    festival.paint(easel, game.trade, time)
+  }
+
   marks.outline(easel, hand.tile)
   if hand.plot is some(plot) and game.layout.at(plot) == :hamlet {
     marks.route(easel, game.survey, plot)

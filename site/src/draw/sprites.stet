@@ -24,6 +24,8 @@ pub type Sprite =
   | striding
   | sacks
   | duck
+  | dragon_head
+  | dragon_coil
 
 // Each layer is a color and an SVG path, from the back to the front.
 fn layers_of(sprite: Sprite) -> List<(Text, Text)> {
@@ -104,6 +106,16 @@ fn layers_of(sprite: Sprite) -> List<(Text, Text)> {
       ("#5ea89f", oval(0, 0, 10, 2)),
       ("#fffdf5", "M-9-8q4 3 9 2h5q3 6-3 7h-6q-5-2-5-9Z" + oval(4, -9, 3, 3)),
       ("#ee8f2b", "M6.5-10l4 1.5-4 1Z"),
+    ]
+    :dragon_head => [
+      ("#ffd75e", "M-4-27L-14-42-1-30 -3-43 5-28ZM-6-28l-12 1 6 4-7 4 7 2-4 6 12-2Z"),
+      ("#f0452f", oval(0, -21, 11, 9) + "M4-27L19-25q4 3 0 6L9-18l8 4-1 3L2-13Z"),
+      ("#fffdf5", oval(4, -24, 3, 3) + "M11-18.3l2 3 1-3.3ZM15-18.7l2 3 1-3.3Z"),
+      ("#3a2a22", oval(5, -24, 1, 2)),
+    ]
+    :dragon_coil => [
+      ("#ffd75e", oval(0, 0, 8, 8) + "M-4-6L0-14 4-6Z"),
+      ("#f0452f", oval(0, -1, 7, 6)),
     ]
   }
 }

@@ -24,7 +24,10 @@ const crossing = blob(0.45)
 const street = arm(0.22)
 
 // A lit lantern that's far away is drawn as if on a tile this many pixels wide, to stay in sight.
-const least_lantern_width = 30.0
+const least_lantern_width = 40.0
+
+// How far a flame is above the foot of its post, in widths of its tile.
+const flame_height = 0.3
 
 pub fn covers(wild: Placed) -> Bool { covered.has(wild.stance.tile) }
 
@@ -63,18 +66,25 @@ fn lantern_of(easel: Easel, town: Town) -> Prop {
   stand_centered(easel.brush_on(sight.square_of(town)), :lantern, 1.0, 0.04)
 }
 
-pub fn paint_lit_lantern(easel: Easel, town: Town) {
-  var prop = lantern_of(easel, town)
-  flame = prop.at - Point { y: 0.3 * prop.width }
-  prop.width = max(prop.width, least_lantern_width)
-  at = marks.inside_rim(easel, flame, 6.0)
-  glow(easel, at, 0.5 * prop.width)
-  easel.sprites.draw(easel.pen, [
-    Prop { ..prop, sprite: :lit_lantern, at: at + Point { y: 0.3 * prop.width } },
-  ])
+fn flame_of(lantern: Prop) -> Point { lantern.at - Point { y: flame_height * lantern.width } }
+
+// A lit lantern whose flame is at this pixel.
+pub fn lit_at(flame: Point, width: F64) -> Prop {
+  Prop { sprite: :lit_lantern, at: flame + Point { y: flame_height * width }, width }
 }
 
-pub fn glow(easel: Easel, at: Point, radius: F64) {
+pub fn paint_lit_lantern(easel: Easel, town: Town) {
+  unlit = lantern_of(easel, town)
+  lit = lit_at(
+    marks.inside_rim(easel, flame_of(unlit), 10.0),
+    max(unlit.width, least_lantern_width),
+  )
+  glow(easel, lit)
+  easel.sprites.draw(easel.pen, [lit])
+}
+
+pub fn glow(easel: Easel, lantern: Prop) {
+  (at, radius) = (flame_of(lantern), 0.5 * lantern.width)
   light = easel.pen.create_radial_gradient(at.x, at.y, 0, at.x, at.y, radius)
   light.add_color_stop(0, "rgb(255 226 130 / 0.9)")
   light.add_color_stop(1, "rgb(255 170 60 / 0)")

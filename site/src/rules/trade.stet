@@ -30,8 +30,24 @@ fn roads_to_market(town: Town, layout: Layout) -> Steps? {
   Steps(Terrain(plot => layout.at(plot).is_walkable(), plot => plot == town.gate))
 }
 
+// A road goes from one town's market to another's, over plots that a carrier can walk on.
+spec fn is_road(layout: Layout, town: Town, other: Town, way: [Plot]) -> Bool {
+  town != other
+    and way.first() == town.gate
+    and way.last() == other.gate
+    and layout.at(town.gate) == :granary
+    and layout.at(other.gate) == :granary
+    and every i in 1..way.size {
+      layout.at(way[i - 1]).is_walkable() and land.neighbors(way[i - 1]).has(way[i])
+    }
+}
+
 // The steps by road from one town's market to another's, or none if no road joins them.
 pub fn Trade.steps_between(self, town: Town, other: Town) -> Size? {
+  claim every way: List<Plot> {
+    if is_road(@layout, town, other, way) { result is some(count) and count < way.size }
+  }
+
   if town == other or not town.has_market(@layout) { return none }
   (try @to_markets[Int(other)]).count(town.gate)
 }
@@ -40,7 +56,17 @@ pub fn Trade.joins(self, town: Town, other: Town) -> Bool {
   @steps_between(town, other) is not none
 }
 
-// `way` has both the markets.
+// A shortest road from one market to another, with both its ends.
+pub fn Trade.way_between(self, town: Town, other: Town) -> List<Plot>? {
+  claim (result is not none) == @joins(town, other)
+  claim if result is some(way) {
+    is_road(@layout, town, other, way) and @steps_between(town, other) == way.size - 1
+  }
+
+  if not @joins(town, other) { return none }
+  (try @to_markets[Int(other)]).way(town.gate)
+}
+
 pub data Road { to: Town, way: List<Plot> }
 
 // The road from a town's market to the nearest other.
@@ -67,5 +93,5 @@ pub fn Trade.nearest(self, town: Town) -> Road? {
   }
 
   (to, _) = try best
-  Road { to, way: try (try @to_markets[Int(to)]).way(town.gate) }
+  Road { to, way: try @way_between(town, to) }
 }
