@@ -17,7 +17,7 @@ pub fn open() {
 action start_over() {
   skip if running
 
-  detail = "Your buildings, your rice and your decrees will be gone."
+  detail = "Your buildings, your rice, your charters and your decrees will be gone."
   if not await dialog.confirm(
     "Start over?",
     detail: detail,
@@ -42,6 +42,7 @@ pub view Guide() {
         "They only look smaller toward the rim. Glide over to one and see."
       </p>
       <Rules/>
+      <TownRules/>
       <Lessons/>
       <details>
         <summary>"Keys"</summary>
@@ -73,6 +74,30 @@ view Rules() {
     </li>
     <li><strong>"Ducks"</strong> " double the rice of any paddy that hedges or water enclose."</li>
     <li><strong>"Clearing"</strong> " a plot gives back all that it cost, so try anything."</li>
+  </ul>
+}
+
+view TownRules() {
+  <h3>"The border towns"</h3>
+  <ul id="town-rules">
+    <li>
+      <strong>"Eight towns"</strong>
+      " lie just beyond the border, and signs on the rim point to their gates. "
+      "A granary on a gate is that town's market."
+    </li>
+    <li>
+      <strong>"Charters"</strong> " are sold in the Towns panel, with no refunds. "
+      "The first costs 50 sacks, and each later one twice the last."
+    </li>
+    <li>
+      <strong>"A chartered town"</strong>
+      " takes the rice that reaches its market, until it's fed with 300 sacks. "
+      "Carriers only go there if it's their nearest granary."
+    </li>
+    <li>
+      <strong>"Lanterns"</strong> " are lit while a road joins one fed town's market to another's. "
+      "Light all eight, and join them all, for a festival."
+    </li>
   </ul>
 }
 

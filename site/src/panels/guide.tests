@@ -19,6 +19,12 @@ test "the guide lists what has been found out, and keys do nothing behind it" {
   expect player.tab.attribute("Look", "aria-pressed") == "true"
 }
 
+test "the guide explains the towns" {
+  player = Player()
+  player.tab.press("?")
+  expect player.text("#town-rules strong") == "Eight towns | Charters | A chartered town | Lanterns"
+}
+
 test "starting over asks first, and can't be undone into the old game" {
   player = Player()
   player.tab.click("Hedge")

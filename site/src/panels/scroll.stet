@@ -41,7 +41,8 @@ view Ending() {
   </header>
   <p id="order" role="status">
     <q>
-      "I meant to give you a garden, and it seems I gave you a province. Keep it, and fill it as you please."
+      "I meant to give you a garden, and it seems I gave you a province. Keep it. "
+      "Now look to the eight towns on your border. While all are fed and joined by road, there shall be a festival."
     </q>
   </p>
 }

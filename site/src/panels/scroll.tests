@@ -48,6 +48,8 @@ test "the fourth decree is met from either end of a cord" {
   expect player.text("#piece, #report") == report and player.tab.is_visible("Take 20 sacks")
 }
 
-test "after the last decree the ruler is content" {
-  expect at_decree(9).text("#decree") == "The ruler is content"
+test "after the last decree the ruler is content, and points to the towns" {
+  player = at_decree(9)
+  expect player.text("#decree") == "The ruler is content"
+  expect player.tab.has_text(css("#order"), "eight towns")
 }
