@@ -25,6 +25,7 @@ pub fn buy(town: Town, shown: Size, now: F64) {
   // A second finger has to be able to take its stroke back.
   reserved = if fingers.may_be_joined(now) { game.refund_since_bookmark() } else { 0 }
   if game.buy_charter(town, shown, reserved) is some(refusal) { complain(town, refusal, reserved) }
+  note_offers()
 }
 
 fn complain(town: Town, refusal: NoSale, reserved: Size) {

@@ -87,6 +87,19 @@ test "a tab that slept doesn't pay again for a charter, and says why" {
   expect player.tab.is_visible("Alder already has its charter.")
 }
 
+test "a tap buys nothing at a new price, even if catching up slides another button under it" {
+  set_time_limit(2m)
+  player = Player()
+  sleep_through_purchase(player)
+  player.save(Reign { ..player.saved(), fulfilled: each(5, 9) }, is_heard: false)
+  before = player.tab.bounding_box(offer(:elm))
+  player.tab.finger_down(offer(:elm), 20.0, each(2.0, 30.0))
+  wait(200ms)
+  expect player.tab.bounding_box(offer(:elm)) != before
+  player.tab.finger_up()
+  expect player.text("#rice, .sacks") == "150 | 0 of 300"
+}
+
 test "a price that another tab raises during a press isn't paid" {
   (a, b) = (Player(), Player())
   a.save(game_on(long_lanes(), 200))

@@ -40,6 +40,11 @@ fn hear_use() {
   take_over()
 }
 
+// What a pointer's click was aimed at is what showed when it went down.
+fn hear_click(follows_press: Bool) {
+  if follows_press { take_over() } else { hear_use() }
+}
+
 pub fn give_up() {
   if is_still_ours() { @holder.set(nobody) }
 }
@@ -58,7 +63,7 @@ task follow_the_player {
 
   // These are captured, since a dialog keeps its keys to itself. A screen reader may only click.
   window.on_pointerdown(_ => hear_use(), capture: true)
-  window.on_click(_ => hear_use(), capture: true)
+  window.on_click(event => hear_click(event.detail > 0), capture: true)
   window.on_keydown(_ => hear_use(), capture: true)
   document.on_visibilitychange(_ => if Window.is_visible() { take_over() })
   window.on_pagehide(_ => give_up())
