@@ -138,9 +138,10 @@ test "on any screen the notice keeps off the land, and the press that ends it do
 }
 
 test "the notice and the title never show together" {
-  a = Player(width: each(1280, 390))
+  width = each(1280, 390)
+  a = Player(width: width)
   expect a.tab.is_visible(css("h1"))
-  _ = Player()
+  _ = Player(width: width)
   expect says_waiting(a) and not a.tab.is_visible(css("h1"))
   a.tab.click("Play here")
   expect a.tab.is_visible(css("h1")) and not says_waiting(a)
