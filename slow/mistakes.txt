@@ -92,8 +92,8 @@ game.stet caught by check
 
 taking in rice wipes the land
 game.stet caught by check
-- { it.estate.earn(sacks) }
-+ { it.estate.earn(sacks); it.estate.restore(Layout.empty()) }
+- { it.receive(deliveries) }
++ { it.receive(deliveries); it.estate.restore(Layout.empty()) }
 
 starting over doesn't wait for a yes
 panels/guide.stet caught by prove
@@ -192,14 +192,14 @@ rules/layout.stet caught by prove
 + self is :lane | :bridge | :hamlet | :granary | :hedge
 
 the store gains a sack too many
-bustle.stet caught by prove
-- game.earn(sacks)
-+ game.earn(sacks + 1)
+rules/reign.stet caught by prove
+- @estate.earn(rest)
++ @estate.earn(rest + 1)
 
 the store gains each delivery twice
 bustle.stet caught by bustle.tests
-- game.earn(sacks)
-+ game.earn(sacks); game.earn(sacks)
+- game.receive(@deliveries)
++ game.receive(@deliveries); game.receive(@deliveries)
 
 carriers keep their loads after starting over
 clock.stet caught by panels/guide.tests
@@ -257,6 +257,38 @@ a stroke doesn't say that the rice has run out
 hand.stet caught by hand.tests
 - and not @has_complained
 + and @has_complained
+
+# The towns.
+
+the load that feeds a town isn't split
+rules/ledger.stet caught by prove
+- delivery.sacks - taken
++ if taken > 0 { 0 } else { delivery.sacks }
+
+a charter is sold at a higher price than was shown
+rules/reign.stet caught by prove
+- if price != shown
++ if price < shown
+
+a press is held to the price that's drawn after it
+panels/towns.stet caught by charters.tests
+- @price_pressed.take() else charters.price_in_sight
++ max(@price_pressed.take() else 0, game.ledger.price())
+
+an Undo that's refused is used up
+game.stet caught by game.tests
+- if @layout != wanted { return toasts
++ if @layout != wanted { toasts
+
+a tie between markets goes to the later town
+rules/trade.stet caught by rules/trade.tests
+- least <= count
++ least < count
+
+a fed town's rice is left out of the store's rate
+bustle.stet caught by panels/towns.tests
+- game.ledger.is_hungry(town)
++ game.ledger.has_charter(town)
 
 # The land.
 
