@@ -66,7 +66,8 @@ fn layers_of(sprite: Sprite) -> List<(Text, Text)> {
       ("#33464f", "M-17-17Q-10-16-8-20H8Q10-16 17-17Q14-13.5 0-14-14-13.5-17-17Z"),
       ("#e0b243", "M-3-10v-4h6v4Z"),
     ]
-    :lantern => [(Text(shadow), oval(1, 0, 8, 2)), ("#553826", "M-5 0L-1.2-4V-21h2.4V-4L5 0Z")] + paper_lantern("#7d6f68", "#9a8d84")
+    :lantern => [(Text(shadow), oval(1, 0, 8, 2)), ("#553826", "M-5 0L-1.2-4V-21h2.4V-4L5 0Z")]
+      + paper_lantern("#7d6f68", "#9a8d84")
     :lit_lantern => paper_lantern("#f0562f", "#ffe28a")
     :tree => crowned("#4f8a4b", "#6aa456")
     :blossom => crowned("#e79aa8", "#f7c6cc")
@@ -146,11 +147,7 @@ fn crowned(dark: Str, light: Str) -> List<(Text, Text)> {
 }
 
 fn paper_lantern(paper: Str, heart: Str) -> List<(Text, Text)> {
-  [
-    ("#3a2a22", "M-5-19V-41H5V-19Z"),
-    (paper, oval(0, -30, 10, 9)),
-    (heart, oval(0, -30, 5, 8)),
-  ]
+  [("#3a2a22", "M-5-19V-41H5V-19Z"), (paper, oval(0, -30, 10, 9)), (heart, oval(0, -30, 5, 8))]
 }
 
 fn villager(legs: Str) -> List<(Text, Text)> {

@@ -12,7 +12,8 @@ pub const horizon = 5.9
 
 const frames: List<Isometry> = land.plots.map(plot => placing.follow(land.route_to(plot)).frame)
 
-const squares: List<Placed> = Town.all.map(town => placing.follow(land.route_to(town.gate)).across(:ahead))
+const squares: List<Placed> =
+  Town.all.map(town => placing.follow(land.route_to(town.gate)).across(:ahead))
 
 pub fn center_of(plot: Plot) -> Point { frames[plot].center() }
 
