@@ -376,10 +376,16 @@ fn plots_crossed(player: Player, from: Point, to: Point) -> List<Plot> {
   land.plots.filter(plot => found.has(plot) and not is_spring(plot))
 }
 
+// Sizes the window so that paging down scrolls by 363 pixels, and the disk stays under the mouse.
+fn leave_room_to_scroll(player: Player) {
+  player.tab.resize(640, 1000)
+  player.tab.resize(640, player.tab.bounding_box(css("main")).height.round().to_int_clamped() - 363)
+}
+
 test "paging down with Clear held clears nothing that slides under the mouse" {
   player = Player()
-  player.tab.resize(640, 900)
   player.tab.click("Clear")
+  leave_room_to_scroll(player)
   player.tab.point_at(css("#land"), 290.0, 100.0)
   player.tab.pointer_down()
   player.tab.press("pagedown")
@@ -409,8 +415,8 @@ test "once anything has moved or hidden the land, a press does nothing more, eve
   interruption = each(Interruption.all)
   player = Player()
   player.load(all_hedges())
-  player.tab.resize(640, 900)
   player.tab.click("Clear")
+  leave_room_to_scroll(player)
   player.hover(6)
   player.tab.pointer_down()
   player.hover(10)
@@ -435,7 +441,7 @@ fn interrupt(player: Player, interruption: Interruption) {
     :resize => {
       player.tab.resize(600, 900)
       player.hover(0)
-      player.tab.resize(640, 900)
+      leave_room_to_scroll(player)
     }
     :guide => for key in ["?", "escape"] { player.tab.press(key) }
     :other_tool => for key in ["7", "8"] { player.tab.press(key) }
