@@ -63,6 +63,8 @@ fn vantage_of(event: PointerEvent) -> Vantage {
 
 fn is_near_rim(lens: Lens, seen: Point) -> Bool { lens.tile_width(seen) < least_target }
 
+fn note_glide(event: PointerEvent) { @glided_at = event.time_stamp }
+
 fn follows_glide(event: PointerEvent) -> Bool {
   @glided_at is some(time) and event.time_stamp - time < time_to_aim
 }
@@ -128,7 +130,7 @@ pub fn lift(event: PointerEvent) {
     if press.clicked(vantage_of(event)) is some(target) { use_once(target) }
   } else {
     viewpoint.glide_to_seen(seen_at(event))
-    @glided_at = event.time_stamp
+    note_glide(event)
   }
 }
 
@@ -147,7 +149,7 @@ pub fn travel_to(target: Plot, event: PointerEvent) {
 
   leave()
   viewpoint.glide_to_plot(target)
-  @glided_at = event.time_stamp
+  note_glide(event)
   Window.scroll_into_view("land")
 }
 
