@@ -277,8 +277,8 @@ panels/towns.stet caught by charters.tests
 
 an Undo that's refused is used up
 game.stet caught by game.tests
-- if @layout != wanted { return toasts
-+ if @layout != wanted { toasts
+- return toasts.show("Not enough rice"
++ toasts.show("Not enough rice"
 
 a tie between markets goes to the later town
 rules/trade.stet caught by rules/trade.tests
