@@ -93,6 +93,9 @@ spec fn is_present_view(now: Vantage) -> Bool {
 }
 
 view Page() {
+  // There's room in sight for only one of the two, and a decree is about the twin lanes.
+  live leads_with_lanes = game.fulfilled <= Int(Decree.lanes)
+
   <main
     class="game"
     on.keydown={commands.hear(event)}
@@ -112,8 +115,9 @@ view Page() {
     <aside>
       <Scroll/>
       <Inspector/>
+      if @leads_with_lanes { <Drift/> }
       <Towns/>
-      <Drift/>
+      if not @leads_with_lanes { <Drift/> }
       <Rings/>
     </aside>
     <Guide/>

@@ -1,6 +1,7 @@
 import test_tabs { TestColor, css, wait }
 import ../plane/disk
 import ../player { Player }
+import ../rules/reign { Reign }
 
 with test_tabs
 
@@ -26,4 +27,30 @@ test "the thread's label is midway between the two carriers" {
   wait(2100ms)
   expect player.tab.color_at(css("#life"), x - 43.0, y)
     == TestColor { r: 200, g: 69, b: 47, a: 255 }
+}
+
+test "all of Twin lanes is in sight at 1280 by 800, until the sixth decree has been paid" {
+  set_time_limit(2m)
+  player = Player()
+  for fulfilled in 0..6 {
+    player.save(Reign { ..Reign(), fulfilled })
+
+    // A hamlet has a long report, which may push the panels down.
+    for plot in [4, 10] {
+      player.hover(plot)
+      panel = player.tab.bounding_box(css("[aria-labelledby=drift-title]"))
+      column = player.tab.bounding_box(css("aside"))
+      expect panel.y >= column.y and panel.y + panel.height <= min(column.y + column.height, 800.0)
+    }
+
+    expect player.text("#drift-title, #towns-title") == "Twin lanes | Towns"
+  }
+}
+
+test "from the seventh decree on, Towns is above Twin lanes" {
+  player = Player()
+  for fulfilled in [6, 9] {
+    player.save(Reign { ..Reign(), fulfilled })
+    expect player.text("#drift-title, #towns-title") == "Towns | Twin lanes"
+  }
 }
