@@ -1,0 +1,61 @@
+// When a stroke that's held near the rim sets the land sliding, and how far. Times are in
+// milliseconds.
+import ./draw/brush { Lens }
+import ./plane/disk { Point }
+
+// The band is the outer fifth of the disk's radius.
+const band_radius = 0.8
+
+const time_to_rest = 500.0
+const time_to_step = 1000.0
+
+// A pointer that stays within this many pixels of one spot is resting.
+const tremble = 9.0
+
+// A longer gap between frames counts as this, so that a stall doesn't fling the land.
+const longest_frame = 500.0
+
+type Phase = resting(spot: Point, since: F64) | sliding(until: F64)
+
+// A stroke's pointer, while it's in the band.
+pub type Hold { pub readonly seen: Point, phase: Phase }
+
+pub fn is_in_band(seen: Point) -> Bool { seen.length() >= band_radius }
+
+// The hold once the pointer has moved to a point of the disk.
+pub fn follow(hold: Hold?, lens: Lens, seen: Point, now: F64) -> Hold? {
+  claim (result is none) == not is_in_band(seen)
+
+  // A move steers a slide, and never starts one.
+  claim if result is some(after) {
+    identical(after.seen, seen) and after.is_sliding() == (hold?.is_sliding() else false)
+  }
+
+  if not is_in_band(seen) { return none }
+  phase: Phase = match hold?.phase {
+    some(:sliding(until)) => :sliding(until)
+    some(:resting(spot, since)) if (seen - spot).length() * lens.radius <= tremble =>
+      :resting(spot, since)
+    else => :resting(seen, now)
+  }
+
+  Hold { seen, phase }
+}
+
+pub fn Hold.is_sliding(self) -> Bool { @phase is :sliding(_) }
+
+// The steps that the land is due to slide in the frame at this time.
+pub fn Hold.advance(edit self, now: F64) -> F64? {
+  claim if old @phase is :resting(_, since) { @is_sliding() == (now > since + time_to_rest) }
+  claim if result is not none { @is_sliding() }
+  claim identical(@seen, old @seen)
+
+  from = match @phase {
+    :resting(_, since) => since + time_to_rest
+    :sliding(until) => until
+  }
+
+  if not (now > from) { return none }
+  @phase = :sliding(now)
+  min(now - from, longest_frame) / time_to_step
+}
