@@ -1,8 +1,11 @@
 // A tool that's held down on the land. It works only while the view stays as it was at the press,
-// since any move of the view slides plots under the pointer that the player never aimed at.
+// since any move of the view slides plots under the pointer that the player never aimed at. The
+// one exception is the slide that it makes itself, for a stroke that's held near the rim.
 import ./draw/brush { Lens }
 import ./plane/camera { Camera }
 import ./plane/disk { Point }
+import ./plane/placing { step_length }
+import ./plane/sight
 import ./rules/land { Plot }
 import ./rules/steps
 
@@ -51,6 +54,31 @@ pub fn Grip.drag_to(edit self, now: Vantage, target: Plot?) -> List<Plot> {
   }
 
   plots_between(replace(edit @last, target), target)
+}
+
+// The camera once the land has slid some steps from the pointer toward the middle, or none if it
+// can't. The grip then holds only in that view.
+pub fn Grip.slide(edit self, now: Vantage, seen: Point, distance: F64) -> Camera? {
+  // A slide never revives a stroke that another move of the view has ended.
+  claim if now != old @vantage { result is none and @vantage is none }
+  claim if now == old @vantage and result is none { identical(self, old self) }
+  claim @pressed == old @pressed and @last == old @last
+
+  // It never brings the wilds under the pointer, and only the camera is let off.
+  claim if result is some(camera) {
+    sight.plot_at(camera, seen) is not none and identical(@vantage, some(Vantage { ..now, camera }))
+  }
+
+  if now != @vantage {
+    @vantage = none
+    return none
+  }
+
+  var camera = copy now.camera
+  camera.slide(seen, distance * step_length)
+  if sight.plot_at(camera, seen) is none { return none }
+  @vantage = Vantage { ..now, camera }
+  camera
 }
 
 // A pointer can slip over a corner, so a stroke is joined up the shorter way round it.

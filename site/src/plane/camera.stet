@@ -31,6 +31,11 @@ pub fn Camera.drag(edit self, from: Point, to: Point) {
   @bring_in(within_bounds(@center()), 1.0)
 }
 
+// Slides the ground this far from a point near the rim, straight toward the middle.
+pub fn Camera.slide(edit self, from: Point, distance: F64) {
+  @move(Isometry.shift(from.limited_to(disk.radius_at(distance))).inverse())
+}
+
 pub fn Camera.glide_to(edit self, ground: Point) { @target = within_bounds(ground) }
 
 pub fn Camera.stop_gliding(edit self) { @target = none }

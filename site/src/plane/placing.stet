@@ -6,11 +6,13 @@ import ./tiling { Side, Stance }
 // Half the distance between the centers of two neighbors.
 const half_step = ((pi / 5.0).cos() / (pi / 4.0).sin()).acosh()
 
+pub const step_length = 2.0 * half_step
+
 // In Klein's picture of the plane, the middle tile is an ordinary square of this half width.
 const klein_half_width = half_step.tanh()
 
 const crossings: List<Isometry> = Side.all.map(side => {
-  turn_to(side).after(Isometry.shift(Point { x: disk.radius_at(2.0 * half_step) }))
+  turn_to(side).after(Isometry.shift(Point { x: disk.radius_at(step_length) }))
 })
 
 pub fn turn_to(side: Side) -> Isometry { Isometry.turn(F64(Int(side)) * pi / 2.0) }
