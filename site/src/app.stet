@@ -20,6 +20,8 @@ import ./panels/signs { Signs }
 import ./panels/toolbar { Toolbar }
 import ./panels/towns { Towns }
 import ./panels/waiting { Waiting }
+import ./plane/camera { Camera }
+import ./rim { Hold }
 import ./rules/carriers { Delivery, Traffic }
 import ./rules/decrees { Decree }
 import ./rules/estate { Estate }
@@ -27,6 +29,7 @@ import ./rules/land { Plot }
 import ./rules/layout { Layout }
 import ./rules/ledger { Ledger }
 import ./rules/reign { Reign }
+import ./viewpoint
 
 // The claims here cover every handler and task of the page, including any that's added later.
 
@@ -60,6 +63,11 @@ claim before Estate.clear(_, plot) { was_aimed_at(plot) }
 claim never uses Grip.new except [hand.press]
 claim before Grip.clicked(_, now) { is_present_view(now) }
 claim before Grip.drag_to(_, now, _) { is_present_view(now) }
+claim before Grip.slide(_, now, _, _) { is_present_view(now) }
+
+// The land slides only as a grip has it, in a frame that its hold is due.
+claim before viewpoint.slide_to(slid) { was_slid(slid) }
+claim before Grip.slide(_, _, _, _) { Hold.advance returned some(_) }
 
 // Rice comes only from a decree's reward, or from what a beat has just delivered.
 claim never uses Estate.earn except [Reign.receive, Reign.take_reward]
@@ -89,7 +97,12 @@ spec fn was_aimed_at(plot: Plot) -> Bool {
 }
 
 spec fn is_present_view(now: Vantage) -> Bool {
-  any hand.vantage_of(_) returned seen { identical(seen, now) }
+  (any hand.vantage_of(_) returned seen { identical(seen, now) })
+    or (any hand.present_vantage() returned seen { identical(seen, now) })
+}
+
+spec fn was_slid(camera: Camera) -> Bool {
+  any Grip.slide(_, _, _, _) returned slid { identical(slid, some(camera)) }
 }
 
 view Page() {

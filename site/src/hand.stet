@@ -1,4 +1,5 @@
 // What the mouse and fingers do on the disk, with the chosen tool.
+import page
 import extra/gestures { Motion }
 import widgets/toasts
 import ./draw/brush { Lens }
@@ -7,6 +8,7 @@ import ./grip { Grip, Vantage }
 import ./measuring
 import ./plane/disk { Point }
 import ./plane/sight
+import ./rim { Hold }
 import ./rules/estate { Refusal }
 import ./rules/land { Plot }
 import ./tools { Tool }
@@ -18,10 +20,16 @@ const least_target = 14.0
 // For this many milliseconds after a click has set the land gliding, nobody can have aimed again.
 const time_to_aim = 500.0
 
+// A slide looks under the pointer after each such part of a step, so that it skips no plot.
+const stride = 0.01
+
 pub var tool = Tool.look
 
 var pointers = gestures.Pointers.new()
 var grip: Grip? = none
+
+// The stroke's pointer, while it's resting near the rim or sliding the land.
+var hold: Hold? = none
 
 // When the latest click that glided was let go.
 var glided_at: F64? = none
@@ -61,6 +69,15 @@ fn vantage_of(event: PointerEvent) -> Vantage {
   Vantage { camera: viewpoint.camera, lens: lens_of(event), top_left }
 }
 
+// The same, for a slide, which has no event to ask.
+fn present_vantage() -> Vantage {
+  claim identical(result.camera, viewpoint.camera)
+
+  box = page.rect("#land") else panic("the land is always on the page")
+  top_left = Point { x: box.x.round(), y: box.y.round() }
+  Vantage { camera: viewpoint.camera, lens: Lens { radius: box.width / 2.0 }, top_left }
+}
+
 fn is_near_rim(lens: Lens, seen: Point) -> Bool { lens.tile_width(seen) < least_target }
 
 fn note_glide(event: PointerEvent) { @glided_at = event.time_stamp }
@@ -74,18 +91,17 @@ fn target_at(lens: Lens, seen: Point) -> Plot? {
   if is_near_rim(lens, seen) { none } else { sight.plot_at(viewpoint.camera, seen) }
 }
 
-// What the pointer passed over, in turn. A quick move is retraced a pixel at a time, since the
-// fewest steps between its ends may lie far from where it went.
-fn targets_along(motion: Motion, lens: Lens) -> List<Plot?> {
+// Where the pointer passed, in turn. A quick move is retraced a pixel at a time, since the fewest
+// steps between its ends may lie far from where it went.
+fn track_of(motion: Motion, lens: Lens) -> List<Point> {
   pixels = motion.dx.hypot(motion.dy).ceil().to_int_clamped(low: 1)
-  var targets = List<Plot?>()
+  var track = List<Point>()
   for left in reverse 0..pixels {
     back = F64(left) / F64(pixels)
-    target = target_at(lens, lens.to_disk(motion.x - motion.dx * back, motion.y - motion.dy * back))
-    if targets.last() != some(target) { targets.push(target) }
+    track.push(lens.to_disk(motion.x - motion.dx * back, motion.y - motion.dy * back))
   }
 
-  targets
+  track
 }
 
 // Nothing is laid yet, since a second finger may still turn this into a move of the view.
@@ -98,8 +114,12 @@ pub fn press(event: PointerEvent) {
   // Nor do the clicks of someone who's traveling, whatever has slid under the pointer.
   claim if is_near_rim(lens_of(event), seen_at(event)) or follows_glide(event) { @grip is none }
 
+  // A press slides nothing until it has been dragged.
+  claim @hold is none
+
   @pointers.press(event)
   @grip = none
+  @hold = none
   if @pointers.count() > 1 or event.button != 0 or @tool == :look { return }
   if follows_glide(event) { return }
   pressed = target_at(lens_of(event), seen_at(event)) else return
@@ -111,11 +131,12 @@ pub fn press(event: PointerEvent) {
 
 pub fn move(event: PointerEvent) {
   claim never uses outlined_plot
+  claim never uses game.begin_stroke
 
   @hovered = if event.touch { none } else { seen_at(event) }
   motion = @pointers.move(event) else return
   if @grip is not none and @tool.paints() {
-    for target in targets_along(motion, lens_of(event)) { extend_stroke(event, target) }
+    follow_pointer(event, motion)
   } else {
     pan(motion, lens_of(event))
   }
@@ -171,16 +192,66 @@ fn pan(motion: Motion, lens: Lens) {
   viewpoint.drag(from, lens.to_disk(motion.x, motion.y))
 }
 
-fn extend_stroke(event: PointerEvent, target: Plot?) {
+fn follow_pointer(event: PointerEvent, motion: Motion) {
+  now = vantage_of(event)
+  for at, seen in track_of(motion, now.lens) {
+    if not rim.is_in_band(seen) { @hold = none }
+    if at == 0 or is_on_new_target(now.lens, seen) { extend_stroke(now, seen) }
+  }
+
+  @hold = rim.follow(@hold, now.lens, seen_at(event), event.time_stamp)
+}
+
+fn is_on_new_target(lens: Lens, seen: Point) -> Bool {
+  @grip is some(held) and held.last != target_at(lens, seen)
+}
+
+// Takes the stroke to what's under the pointer. A slide stops at what can't be worked or paid for.
+fn extend_stroke(now: Vantage, seen: Point) {
   var held = copy @grip else return
-  for along in held.drag_to(vantage_of(event), target) {
-    if use_on(along) is some(:too_poor(cost)) and not @has_complained {
-      complain(:too_poor(cost))
+  target = target_at(now.lens, seen)
+  if target is none { @hold = none }
+  for along in held.drag_to(now, target) {
+    if use_on(along) is some(:too_poor(cost)) {
+      if not @has_complained { complain(:too_poor(cost)) }
       @has_complained = true
+      @hold = none
     }
   }
 
   @grip = held
+}
+
+task run_on_at_the_rim {
+  run while @grip is not none and @hold is not none
+
+  loop { run_on(await Window.next_frame()) }
+}
+
+fn run_on(time: F64) {
+  claim never uses outlined_plot
+  claim never uses game.begin_stroke
+
+  var held = copy @hold else return
+  is_starting = not held.is_sliding()
+  distance = held.advance(time) else return
+  @hold = held
+
+  // The plot that it has rested on may be one that it can't get past.
+  if is_starting { extend_stroke(present_vantage(), held.seen) }
+  strides = (distance / stride).ceil().to_int_clamped(low: 1)
+  for _ in 0..strides {
+    if @hold is not none { slide(held.seen, distance / F64(strides)) }
+  }
+}
+
+fn slide(seen: Point, distance: F64) {
+  var held = copy @grip else return
+  slid = held.slide(present_vantage(), seen, distance)
+  @grip = held
+  if slid is some(camera) { viewpoint.slide_to(camera) } else { @hold = none }
+  now = present_vantage()
+  if is_on_new_target(now.lens, seen) { extend_stroke(now, seen) }
 }
 
 // Uses the tool on the outlined tile, or on the one that will be once a glide has ended.

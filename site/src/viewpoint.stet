@@ -19,6 +19,12 @@ pub fn drag(from: Point, to: Point) {
   @camera.drag(from, to)
 }
 
+pub fn slide_to(slid: Camera) {
+  claim never uses Storage
+
+  @camera = slid
+}
+
 // Centers on the tile that's seen at a point of the disk.
 pub fn glide_to_seen(seen: Point) {
   claim never uses Storage
