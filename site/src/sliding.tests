@@ -1,10 +1,13 @@
 // Strokes that run on at the rim, as a player sees them.
+import random
 import test_tabs { becomes_true, css, wait }
 import ./plane/disk { Point }
-import ./player { Player }
+import ./plane/placing
+import ./plane/sight
+import ./player { Player, all_hedges }
 import ./rules/estate { Estate }
 import ./rules/land { Plot }
-import ./rules/layout { Layout }
+import ./rules/layout { Layout, is_spring }
 import ./rules/reign { Reign }
 
 with test_tabs
@@ -125,15 +128,15 @@ test "a canal stops at the plot that the store can't pay for, and says so once" 
   player = at_shrine("Canal")
   player.save(with_sacks(Layout.starter(), 5))
   drag_out(player, 3)
-  var notices = 0, was_showing = false
-  for _ in 0..20 {
-    wait(500ms)
-    showing = player.tab.count(css("*", text: "That takes 2 sacks of rice, and you have 1.")) > 0
-    if showing and not was_showing { notices += 1 }
-    was_showing = showing
+  wait(3s)
+  expect player.tab.count(css(".toast")) == 1
+  expect player.tab.is_visible("That takes 2 sacks of rice, and you have 1.")
+  wait(3s)
+  for _ in 0..2 {
+    wait(2s)
+    expect player.tab.count(css(".toast")) == 0
   }
 
-  expect notices == 1 and not was_showing
   expect built(player) == [31, 78] and player.pieces([31, 78]) == [:canal, :canal]
   expect player.text("#rice, #piece, #place") == "1 | Meadow | Ring 5"
 }
@@ -162,4 +165,201 @@ test "a notch of the wheel ends a stroke that's running on" {
   wait(5s)
   expect built(player) == [4, 14, 38, 94] and player.text("#rice") == "26"
   expect view_of(player) == scrolled
+}
+
+test "a slide begins after half a second of trembling, and goes a step a second" {
+  set_time_limit(2m)
+  player = at_shrine("Lane")
+  player.tab.set_frame_rate(each(10, 30))
+  before = view_of(player)
+  drag_out(player, 4)
+  for shake in [3.0, -3.0, 3.0, 0.0] {
+    wait(120ms)
+    (x, y) = player.pixel(out_past(player, 4))
+    player.tab.point_at(css("#land"), x + shake, y + shake)
+  }
+
+  expect view_of(player) == before
+
+  // The pointer is 2.77 steps out, so 94 comes after 0.73 of a step, and 222 a step later.
+  for (pause, count) in [(650ms, 3), (250ms, 4), (750ms, 4), (250ms, 5)] {
+    wait(pause)
+    expect built(player).size == count
+  }
+}
+
+test "a pointer that keeps moving in the band slides nothing" {
+  player = at_shrine("Lane")
+  before = view_of(player)
+  drag_out(player, 4)
+  for at in 0..8 {
+    wait(400ms)
+    player.point(out_past(player, 4, radius: if at % 2 == 0 { 0.85 } else { 0.9 }))
+  }
+
+  expect view_of(player) == before
+}
+
+type Stop = lift | too_small | across_the_middle | inside_the_band
+
+test "a slide stops when the pointer lifts or leaves the band, until it rests there again" {
+  set_time_limit(2m)
+  stop = each(Stop.all)
+  player = under_way()
+  match stop {
+    :lift => player.tab.pointer_up()
+    :too_small => player.point(out_past(player, 4, radius: 0.98))
+    :across_the_middle => player.point(-out_past(player, 4))
+    :inside_the_band => player.point(out_past(player, 4, radius: 0.79))
+  }
+
+  stopped = view_of(player)
+  wait(if stop == :across_the_middle { 450ms } else { 2s })
+  expect view_of(player) == stopped
+  player.point(out_past(player, 4, radius: 0.81))
+  wait(450ms)
+  expect view_of(player) == stopped
+  wait(6s)
+  expect built(player).has(516) == (stop != :lift)
+}
+
+test "resting again slides nothing at the wilds, or while the store is still short" {
+  set_time_limit(2m)
+  sacks: Size = each(4, 30)
+  player = at_shrine("Lane")
+  player.save(with_sacks(Layout.starter(), sacks))
+  drag_out(player, 4)
+  wait(6s)
+  stopped = view_of(player)
+  player.point(out_past(player, 4, radius: 0.93))
+  wait(2s)
+  expect view_of(player) == stopped and player.tab.count(css(".toast")) == 0
+  expect player.text("#piece, #place")
+    == if sacks == 4 { "Meadow | Ring 5" } else { "The wilds | Beyond the border" }
+}
+
+test "once there's rice, a stroke that ran short goes on when it rests again" {
+  player = at_shrine("Canal")
+  player.save(with_sacks(Layout.starter(), 5))
+  drag_out(player, 3)
+  wait(4s)
+  var reign = player.saved()
+  reign.estate.earn(10)
+  player.save(reign)
+  wait(2s)
+  expect built(player) == [31, 78]
+  player.point(out_past(player, 3, radius: 0.91))
+  wait(3s)
+  expect built(player) == [31, 78, 185, 431] and player.text("#rice") == "7"
+  player.tab.press("ctrl+z")
+  wait(1s)
+  expect built(player) == [] and player.text("#rice") == "15"
+}
+
+test "a stroke runs on while the carriers walk" {
+  player = at_shrine("Lane")
+  player.tab.click("Resume")
+  drag_out(player, 4)
+  wait(5s)
+  expect built(player) == [4, 14, 38, 94, 222, 516] and player.text("#rice") == "28"
+}
+
+test "a drag with Look or a building doesn't run on" {
+  player = at_shrine(each("Look", "Hamlet"))
+  drag_out(player, 4)
+  dragged = view_of(player)
+  wait(2s)
+  expect view_of(player) == dragged and built(player) == []
+}
+
+type Interruption = arrow | glide | page_down | resize | guide | other_tool
+
+test "whatever ends a stroke ends its slide, and resting again doesn't bring it back" {
+  set_time_limit(3m)
+  interruption = each(Interruption.all)
+  var player = Player(width: 640, height: 900)
+  player.tab.press("h")
+  player.arrive(0)
+  player.tab.click("Lane")
+  drag_out(player, 4)
+  expect becomes_true(3s, () => player.pieces([94]) == [:lane])
+  match interruption {
+    :arrow => player.tab.press("up")
+    :glide => player.tab.press("h")
+    :page_down => player.tab.press("pagedown")
+    :resize => player.tab.resize(600, 900)
+    :guide => for key in ["?", "escape"] { player.tab.press(key) }
+    :other_tool => for key in ["7", "4"] { player.tab.press(key) }
+  }
+
+  wait(2s)
+  if interruption == :page_down { player.tab.press("pageup") }
+  player.tab.resize(640, 900)
+  wait(1s)
+  player.point(out_past(player, 4, radius: 0.85))
+  wait(2s)
+  expect built(player) == [4, 14, 38, 94]
+}
+
+test "a second finger ends a slide, and takes the stroke back only within half a second" {
+  set_time_limit(2m)
+  (gap, left) = each((400ms, 0), (1700ms, 4))
+  player = at_shrine("Lane", pointer: :finger)
+  drag_out(player, 4, pointer: :finger)
+  wait(gap)
+  player.tab.finger_down(css("#land"), 170.0, 170.0, finger: 2)
+  stopped = view_of(player)
+  wait(3s)
+  expect built(player).size == left and view_of(player) == stopped
+  player.tab.press("ctrl+z")
+  expect built(player) == []
+}
+
+// The test slides a camera of its own by the clock. The page's may be a frame behind that.
+test "a steered stroke works on just the plots that came under its pointer" {
+  set_time_limit(3m)
+  var luck = random.new(each(1..=4)), player = at_shrine("Clear")
+  player.load(all_hedges())
+  player.tab.set_frame_rate(20)
+  var angle = 6.3 * luck.float(), crossed = Set<Plot>(), near = Set<Plot>()
+  player.point(Point.polar(0.78, angle))
+  player.tab.pointer_down()
+  player.point(Point.polar(0.82, angle))
+  for part in 0..=40 {
+    note(player, Point.polar(0.78 + 0.001 * F64(part), angle), edit crossed, edit near)
+  }
+
+  wait(500ms)
+  for _ in 0..6 {
+    wait(400ms)
+    for _ in 0..100 {
+      player.camera.drag(Point.polar(disk.radius_at(0.004 * placing.step_length), angle), Point {})
+      note(player, Point.polar(0.82, angle), edit crossed, edit near)
+    }
+
+    turn = 0.3 * (luck.float() - 0.5)
+    for part in 1..=100 {
+      note(player, Point.polar(0.82, angle + turn * F64(part) / 100.0), edit crossed, edit near)
+    }
+
+    angle += turn
+    player.point(Point.polar(0.82, angle))
+  }
+
+  player.tab.pointer_up()
+  cleared = player.changes(all_hedges())
+  expect cleared.size >= 3 and cleared.filter(plot => not near.has(plot)) == []
+  expect land.plots.filter(plot => crossed.has(plot) and not cleared.has(plot)) == []
+  player.tab.click("Undo")
+  expect player.layout() == all_hedges()
+}
+
+// A plot is surely crossed if it's all round the pointer, and near if it's anywhere round it.
+fn note(player: Player, seen: Point, edit crossed: Set<Plot>, edit near: Set<Plot>) {
+  round = List.filled_by(8, at => seen + Point.polar(0.012, 0.785 * F64(at)))
+  found = Set.of(round.filter_map(spot => sight.plot_at(player.camera, spot)))
+  for plot in found {
+    near.add(plot)
+    if found.size == 1 and not is_spring(plot) { crossed.add(plot) }
+  }
 }
