@@ -228,6 +228,14 @@ task run_on_at_the_rim {
   loop { run_on(await Window.next_frame()) }
 }
 
+// A button that's let go in another tab or window may never be reported.
+task stop_when_left {
+  loop {
+    await Window.wait_for(["blur", "visibilitychange"])
+    @hold = none
+  }
+}
+
 fn run_on(time: F64) {
   claim never uses outlined_plot
   claim never uses game.begin_stroke
@@ -268,7 +276,8 @@ fn outlined_plot() -> Plot? {
 }
 
 fn use_once(target: Plot) {
-  game.begin_stroke()
+  // Enter doesn't cut a stroke that's under way into two steps of Undo.
+  if not (@grip is some(held) and held.vantage == present_vantage()) { game.begin_stroke() }
   if use_on(target) is some(refusal) { complain(refusal) }
 }
 

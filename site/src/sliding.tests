@@ -363,3 +363,23 @@ fn note(player: Player, seen: Point, edit crossed: Set<Plot>, edit near: Set<Plo
     if found.size == 1 and not is_spring(plot) { crossed.add(plot) }
   }
 }
+
+test "a key that leaves the view alone doesn't stop a slide, or cut its step of Undo in two" {
+  set_time_limit(2m)
+  player = under_way()
+  player.tab.press(each("enter", "tab", "p"))
+  wait(4s)
+  player.tab.pointer_up()
+  expect built(player) == [4, 14, 38, 94, 222, 516]
+  player.tab.click("Undo")
+  expect built(player) == []
+}
+
+test "a slide doesn't go on by itself when its tab comes back into sight" {
+  player = under_way()
+  player.tab.hide()
+  wait(2s)
+  player.tab.show()
+  wait(3s)
+  expect built(player) == [4, 14, 38, 94]
+}
