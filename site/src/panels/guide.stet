@@ -73,6 +73,11 @@ view Rules() {
       "over lanes, bridges and hamlets. A village's carriers set out together."
     </li>
     <li><strong>"Ducks"</strong> " double the rice of any paddy that hedges or water enclose."</li>
+    <li id="long-strokes">
+      <strong>"Long strokes"</strong>
+      " run on. Drag a tool out near the rim and hold it there, and the land slides to you. "
+      "Move along the rim to steer, and move in or let go to stop."
+    </li>
     <li><strong>"Clearing"</strong> " a plot gives back all that it cost, so try anything."</li>
   </ul>
 }

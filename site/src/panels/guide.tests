@@ -25,6 +25,12 @@ test "the guide explains the towns" {
   expect player.text("#town-rules strong") == "Eight towns | Charters | A chartered town | Lanterns"
 }
 
+test "the guide says that a stroke runs on at the rim" {
+  player = Player()
+  player.tab.press("?")
+  expect player.tab.has_text(css("#long-strokes"), "near the rim and hold it there")
+}
+
 test "starting over asks first, and can't be undone into the old game" {
   player = Player()
   player.tab.click("Hedge")
