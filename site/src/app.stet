@@ -65,7 +65,10 @@ claim before Grip.clicked(_, now) { is_present_view(now) }
 claim before Grip.drag_to(_, now, _) { is_present_view(now) }
 claim before Grip.slide(_, now, _, _) { is_present_view(now) }
 
-// The land slides only as a grip has it, in a frame that its hold is due.
+// A stroke is taken only to a plot that was looked up at a point of the disk.
+claim before Grip.drag_to(_, _, target) { hand.target_at returned target }
+
+// The land slides only as a grip has worked out, and only when a hold says that it's time.
 claim before viewpoint.slide_to(slid) { was_slid(slid) }
 claim before Grip.slide(_, _, _, _) { Hold.advance returned some(_) }
 

@@ -88,6 +88,8 @@ fn follows_glide(event: PointerEvent) -> Bool {
 
 // The plot at a point of the disk, if that's a place to work.
 fn target_at(lens: Lens, seen: Point) -> Plot? {
+  claim result is none or result == sight.plot_at(viewpoint.camera, seen)
+
   if is_near_rim(lens, seen) { none } else { sight.plot_at(viewpoint.camera, seen) }
 }
 

@@ -62,6 +62,9 @@ pub fn Estate.lay(edit self, plot: Plot, piece: Piece) -> Refusal? {
       and @rice() == old @rice() - piece.cost
   }
 
+  // A stroke that comes to the plot again finds it taken, and so pays just once.
+  claim if result is none and piece != :meadow { @refusal(plot, piece) is some(:occupied(_)) }
+
   // Laying never destroys anything, cuts a road, stops water or makes rice.
   claim before == :meadow
     or @layout.at(plot) == before
