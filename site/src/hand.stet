@@ -242,16 +242,16 @@ fn run_on(time: F64) {
   claim never uses outlined_plot
   claim never uses game.begin_stroke
 
-  var held = copy @hold else return
-  is_starting = not held.is_sliding()
-  distance = held.advance(time) else return
-  @hold = held
+  var pointer = copy @hold else return
+  is_starting = not pointer.is_sliding()
+  distance = pointer.advance(time) else return
+  @hold = pointer
 
   // The plot that it has rested on may be one that it can't get past.
-  if is_starting { extend_stroke(present_vantage(), held.seen) }
+  if is_starting { extend_stroke(present_vantage(), pointer.seen) }
   strides = (distance / stride).ceil().to_int_clamped(low: 1)
   for _ in 0..strides {
-    if @hold is not none { slide(held.seen, distance / F64(strides)) }
+    if @hold is not none { slide(pointer.seen, distance / F64(strides)) }
   }
 }
 

@@ -383,3 +383,19 @@ test "a slide doesn't go on by itself when its tab comes back into sight" {
   wait(3s)
   expect built(player) == [4, 14, 38, 94]
 }
+
+// A slide measures the disk for itself, and has to agree with the events to the pixel.
+test "a stroke runs on wherever the disk lies, and with reduced motion" {
+  set_time_limit(2m)
+  (width, height, ratio) = each((1023, 701, 1.25), (845, 391, 2.625), (361, 741, 1.5))
+  var player = Player(width: width, height: height, pixel_ratio: ratio)
+  player.tab.set_reduced_motion(true)
+  player.tab.press("h")
+  player.arrive(0)
+  player.tab.click("Lane")
+  drag_out(player, 4)
+  wait(2s)
+  player.point(out_past(player, 4, radius: 0.85))
+  wait(4s)
+  expect built(player) == [4, 14, 38, 94, 222, 516]
+}
