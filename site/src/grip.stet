@@ -48,11 +48,7 @@ pub fn Grip.drag_to(edit self, now: Vantage, target: Plot?) -> List<Plot> {
   claim if result.last() is some(last) { last == (target else old @last) }
   claim every i in 1..result.size { land.neighbors(result[i - 1]).has(result[i]) }
 
-  if now != @vantage {
-    @vantage = none
-    return []
-  }
-
+  if not @still_holds(now) { return [] }
   plots_between(replace(edit @last, target), target)
 }
 
@@ -69,16 +65,17 @@ pub fn Grip.slide(edit self, now: Vantage, seen: Point, distance: F64) -> Camera
     sight.plot_at(camera, seen) is not none and identical(@vantage, some(Vantage { ..now, camera }))
   }
 
-  if now != @vantage {
-    @vantage = none
-    return none
-  }
-
+  if not @still_holds(now) { return none }
   var camera = copy now.camera
   camera.slide(seen, distance * step_length)
   if sight.plot_at(camera, seen) is none { return none }
   @vantage = Vantage { ..now, camera }
   camera
+}
+
+fn Grip.still_holds(edit self, now: Vantage) -> Bool {
+  if now != @vantage { @vantage = none }
+  @vantage is not none
 }
 
 // A pointer can slip over a corner, so a stroke is joined up the shorter way round it.
