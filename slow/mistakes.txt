@@ -135,6 +135,38 @@ bustle.stet caught by fingers.tests
 - if fingers.may_be_joined(now)
 + if fingers.may_be_joined(now + 500.0)
 
+# Running on at the rim.
+
+a slide doesn't ask whether the view has moved
+hand.stet caught by prove
+- held.slide(present_vantage(),
++ held.slide(held.vantage else present_vantage(),
+
+a slide runs into the wilds
+grip.stet caught by prove
+- if sight.plot_at(camera, seen) is none
++ if sight.plot_at(now.camera, seen) is none
+
+a slide begins a new step of Undo
+hand.stet caught by check
+- if is_starting {
++ if is_starting { game.begin_stroke() } else {
+
+a slide starts on a plot that can't be paid for
+hand.stet caught by sliding.tests
+- if is_starting {
++ if is_starting and distance < 0.0 {
+
+a quick move across the middle doesn't stop a slide
+hand.stet caught by sliding.tests
+- if not rim.is_in_band(seen) {
++ if not rim.is_in_band(seen_at(event)) {
+
+a tremble isn't resting
+rim.stet caught by sliding.tests
+- const tremble = 9.0
++ const tremble = 1.0
+
 # The cord.
 
 the cord takes the shallowest way
@@ -255,8 +287,8 @@ hand.stet caught by hand.tests
 
 a stroke doesn't say that the rice has run out
 hand.stet caught by hand.tests
-- and not @has_complained
-+ and @has_complained
+- if not @has_complained
++ if @has_complained
 
 # The towns.
 
