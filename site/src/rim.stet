@@ -31,6 +31,11 @@ pub fn follow(hold: Hold?, lens: Lens, seen: Point, now: F64) -> Hold? {
     identical(after.seen, seen) and after.is_sliding() == (hold?.is_sliding() else false)
   }
 
+  // A rest is counted from this move, unless it's one that was already going on.
+  claim if result?.phase is some(:resting(_, since)) {
+    identical(since, now) or identical(result?.phase, hold?.phase)
+  }
+
   if not is_in_band(seen) { return none }
   phase: Phase = match hold?.phase {
     some(:sliding(until)) => :sliding(until)
@@ -46,7 +51,7 @@ pub fn Hold.is_sliding(self) -> Bool { @phase is :sliding(_) }
 
 // The steps that the land is due to slide in the frame at this time.
 pub fn Hold.advance(edit self, now: F64) -> F64? {
-  claim if old @phase is :resting(_, since) { @is_sliding() == (now > since + time_to_rest) }
+  claim if old @phase is :resting(_, since) { @is_sliding() == (now > since + 500.0) }
   claim if result is not none { @is_sliding() }
   claim identical(@seen, old @seen)
 
