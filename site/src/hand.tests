@@ -44,6 +44,7 @@ test "a stroke lays what it can afford, and says that the rice ran out" {
   player.drag([7, 15, 4])
   expect player.pieces([7, 15, 4]) == [:paddy, :meadow, :meadow]
   expect player.tab.is_visible("That takes 3 sacks of rice, and you have 2.")
+  expect player.tab.count(css(".toast")) == 1
 }
 
 test "each use of Enter is undone by itself" {
