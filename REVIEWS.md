@@ -69,3 +69,65 @@ center by H.
   damaged save.
 - Building in one tab while another was earning, 150 times. README.md warns that two saves at once
   may lose one, but none was lost.
+
+## 2027-01-09, of 4848476
+
+The code is as it was for the review above, so I looked where that one didn't, and didn't try its
+three bugs again. I played the released build in headless Chromium, with input sent through
+DevTools, and with no physical mouse, pen or phone. There are two more bugs, and neither loses
+anything that's saved. Each input starts from a new game at 1280 by 800.
+
+### Bugs, worst first
+
+**1. After the browser resets its graphics, the land is blank.**
+
+- Input: with the canvases drawn by the GPU, restart the browser's graphics, as a driver's reset
+  does, and touch nothing. I sent `Browser.crashGpuProcess` through DevTools, to a Chromium started
+  with `--ignore-gpu-blocklist --enable-gpu-rasterization --use-gl=angle --use-angle=swiftshader
+  --enable-unsafe-swiftshader`.
+- Right: the land is drawn again, since the browser gives both canvases back. Each gets its
+  `contextrestored` event.
+- Seen: every plot and building is gone, with no message, and the carriers walk on an empty disk.
+  It was still so 30 seconds later, and it happened in three tries of three. The land comes back
+  when the view moves or a plot changes. Tools work meanwhile: a click with Clear on the blank disk
+  took the hamlet on 6.
+
+**2. After a click on a sign, Enter does nothing.**
+
+- Input: press 6 for Granary, click the Cedar sign, wait for the glide to end, and press Enter.
+- Right: a granary on 385, Cedar's gate, and 5 sacks in store. The gate is outlined, the sign has
+  gone, and no other button has the focus. The guide says that "Enter uses the tool on the one
+  that's outlined".
+- Seen: nothing is laid or said, and the store is still 30. After pressing 6 again, Enter lays it.
+
+### For the owner to decide
+
+- **Should charters be able to end a game for good?** Play until there are 58 sacks, clear all
+  that's built, and buy two charters. That leaves 2 sacks and bare land, and earning anything takes
+  40, for a paddy, a hamlet and a granary. Undo says "Not enough rice", so only starting over helps.
+  Nothing warns of it, though the guide says of clearing, "so try anything".
+- **Should Enter build after a tool is chosen with the mouse?** Click Lane, point at plot 4 and
+  press Enter. Nothing is laid, since the button keeps the key. It works if Lane is chosen by 4.
+- **The Buy buttons move as the mouse leaves the land,** because the report above them changes its
+  height. From plot 4 in the opening view they drop 18 pixels. With ring 6 all hedges I saw 37, and
+  a row is about 46. I bought no wrong charter this way, but there are no refunds.
+- **The sixth decree's lesson** says that "each step along them adds two more". The chart under it
+  reads 1, 2, 4, 6, 8, so the first step adds one.
+- **Refusals pile up.** Eight quick clicks on plots that are taken gave eight notices, many of them
+  the same, which hid Towns and the button that glides to the shrine.
+- **On a Russian keyboard,** the key for P doesn't pause.
+
+### What held
+
+- The words of 828 reports, and the rate a minute, on three random full estates, against a separate
+  model of water, enclosures, villages, loads and trade roads. So did the words for 40 random cords.
+- 3,600 random clicks, strokes, keys, scrolls and resizes, by mouse and finger. Nothing panicked,
+  the rice always added up, and Undo led back to the first land and Redo forward again.
+- The lanes of the ticket's first case, with a pen, and at nine mixes of zoom and screen scale.
+- Three estates with all the land built on, one of them in festival. Each ran at 60 frames a second.
+- The sixth decree, by following its own hint.
+- Closing a second tab 40 times, going to another page and back, and storage that's blocked, where
+  play goes on and the page says that it can't save.
+- Double taps on a reward and on a town's glide button, and a double click on a notice's cross. None
+  bought or undid anything. On 19 sizes of screen, "Erase and start over" is never where "Start
+  over" was, and the page never scrolls sideways.
