@@ -264,6 +264,30 @@ test "a stroke runs on while the carriers walk" {
   expect built(player) == [4, 14, 38, 94, 222, 516] and player.text("#rice") == "28"
 }
 
+test "Clear that slips and is held near the rim takes only the plot that was pressed" {
+  player = at_shrine("Clear")
+  before = view_of(player)
+  (x, y) = player.pixel(player.seen(20))
+  player.hover(20)
+  player.tab.pointer_down()
+  player.tab.point_at(css("#land"), x + 6.0, y)
+  player.hover(20)
+  wait(3s)
+  expect built(player) == [20] and player.text("#rice") == "31" and view_of(player) == before
+}
+
+test "Clear doesn't run on, by mouse or finger" {
+  set_time_limit(2m)
+  pointer = each(Pointer.all)
+  player = at_shrine("Clear", pointer: pointer)
+  player.load(all_hedges())
+  before = view_of(player)
+  drag_out(player, 4, pointer: pointer)
+  wait(10s)
+  expect player.changes(all_hedges()) == [4, 14, 38]
+  expect player.text("#rice") == "36" and view_of(player) == before
+}
+
 test "a drag with Look or a building doesn't run on" {
   player = at_shrine(each("Look", "Hamlet"))
   drag_out(player, 4)
