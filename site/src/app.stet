@@ -59,6 +59,11 @@ claim before game.start_over() { dialog.confirm returned true }
 claim before Estate.lay(_, plot, _) { was_aimed_at(plot) }
 claim before Estate.clear(_, plot) { was_aimed_at(plot) }
 
+// A press clears nothing once the view has moved, whatever moved it.
+claim before Estate.clear(_, plot) {
+  hand.outlined_plot returned some(plot) or was_in_view_of_press(plot)
+}
+
 // A grip gives plots only in the view of its press, so it has to be told the truth about the view.
 claim never uses Grip.new except [hand.press]
 claim before Grip.clicked(_, now) { is_present_view(now) }
@@ -97,6 +102,13 @@ spec fn was_aimed_at(plot: Plot) -> Bool {
   hand.outlined_plot returned some(plot)
     or Grip.clicked returned some(plot)
     or any Grip.drag_to(_, _, _) returned plots { plots.has(plot) }
+}
+
+spec fn was_in_view_of_press(plot: Plot) -> Bool {
+  (any Grip.clicked(held, now) returned clicked { clicked == plot and now == held.pressed_in })
+    or (any Grip.drag_to(held, now, _) returned plots {
+      plots.has(plot) and now == held.pressed_in
+    })
 }
 
 spec fn is_present_view(now: Vantage) -> Bool {

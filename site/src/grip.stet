@@ -13,16 +13,17 @@ import ./rules/steps
 pub data Vantage { camera: Camera, lens: Lens, top_left: Point }
 
 pub type Grip {
+  pub readonly pressed_in: Vantage,
   pub readonly vantage: Vantage?,  // This is none once the view has been seen to move.
   pub readonly pressed: Plot,
   pub readonly last: Plot?,  // Where the pointer was, or none while it's off the workable land.
 }
 
 pub fn Grip.new(take vantage: Vantage, pressed: Plot) -> Grip {
-  claim identical(result.vantage, some(vantage))
+  claim identical(result.pressed_in, vantage) and identical(result.vantage, some(vantage))
   claim result.pressed == pressed and result.last == pressed
 
-  Grip { vantage, pressed, last: pressed }
+  Grip { pressed_in: vantage, vantage, pressed, last: pressed }
 }
 
 // The plot to work on if the pointer is let go without having been dragged.
@@ -41,7 +42,7 @@ pub fn Grip.drag_to(edit self, now: Vantage, target: Plot?) -> List<Plot> {
     result.is_empty() and @vantage is none
   }
 
-  claim @pressed == old @pressed
+  claim is_same_press(self, old self)
 
   // Nothing is worked on but the two ends, and an unbroken line between them.
   claim if result.first() is some(first) { first == (old @last else target) }
@@ -58,7 +59,7 @@ pub fn Grip.slide(edit self, now: Vantage, seen: Point, distance: F64) -> Camera
   // A slide never revives a stroke that another move of the view has ended.
   claim if now != old @vantage { result is none and @vantage is none }
   claim if now == old @vantage and result is none { identical(self, old self) }
-  claim @pressed == old @pressed and @last == old @last
+  claim is_same_press(self, old self) and @last == old @last
 
   // It never brings the wilds under the pointer, and only the camera is let off.
   claim if result is some(camera) {
@@ -71,6 +72,10 @@ pub fn Grip.slide(edit self, now: Vantage, seen: Point, distance: F64) -> Camera
   if sight.plot_at(camera, seen) is none { return none }
   @vantage = Vantage { ..now, camera }
   camera
+}
+
+spec fn is_same_press(one: Grip, other: Grip) -> Bool {
+  one.pressed == other.pressed and identical(one.pressed_in, other.pressed_in)
 }
 
 fn Grip.still_holds(edit self, now: Vantage) -> Bool {
