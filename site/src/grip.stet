@@ -1,6 +1,6 @@
 // A tool that's held down on the land. It works only while the view stays as it was at the press,
 // since any move of the view slides plots under the pointer that the player never aimed at. The
-// one exception is the slide that it makes itself, for a stroke that's held near the rim.
+// one exception is the slide that it makes itself, for a tool that lays and is held near the rim.
 import ./draw/brush { Lens }
 import ./plane/camera { Camera }
 import ./plane/disk { Point }
@@ -8,22 +8,26 @@ import ./plane/placing { step_length }
 import ./plane/sight
 import ./rules/land { Plot }
 import ./rules/steps
+import ./tools { Tool }
 
 // All that decides which plot is at which pixel of the window.
 pub data Vantage { camera: Camera, lens: Lens, top_left: Point }
 
 pub type Grip {
+  pub readonly tool: Tool,
   pub readonly pressed_in: Vantage,
   pub readonly vantage: Vantage?,  // This is none once the view has been seen to move.
   pub readonly pressed: Plot,
   pub readonly last: Plot?,  // Where the pointer was, or none while it's off the workable land.
 }
+  // Only a tool that lays ever works in another view than that of its press.
+  claim @tool.lays() or @vantage is none or identical(@vantage, some(@pressed_in))
 
-pub fn Grip.new(take vantage: Vantage, pressed: Plot) -> Grip {
+pub fn Grip.new(tool: Tool, take vantage: Vantage, pressed: Plot) -> Grip {
   claim identical(result.pressed_in, vantage) and identical(result.vantage, some(vantage))
-  claim result.pressed == pressed and result.last == pressed
+  claim result.tool == tool and result.pressed == pressed and result.last == pressed
 
-  Grip { pressed_in: vantage, vantage, pressed, last: pressed }
+  Grip { tool, pressed_in: vantage, vantage, pressed, last: pressed }
 }
 
 // The plot to work on if the pointer is let go without having been dragged.
@@ -60,13 +64,14 @@ pub fn Grip.slide(edit self, now: Vantage, seen: Point, distance: F64) -> Camera
   claim if now != old @vantage { result is none and @vantage is none }
   claim if now == old @vantage and result is none { identical(self, old self) }
   claim is_same_press(self, old self) and @last == old @last
+  claim if not @tool.lays() { result is none }
 
   // It never brings the wilds under the pointer, and only the camera is let off.
   claim if result is some(camera) {
     sight.plot_at(camera, seen) is not none and identical(@vantage, some(Vantage { ..now, camera }))
   }
 
-  if not @still_holds(now) { return none }
+  if not @still_holds(now) or not @tool.lays() { return none }
   var camera = copy now.camera
   camera.slide(seen, distance * step_length)
   if sight.plot_at(camera, seen) is none { return none }
@@ -75,7 +80,9 @@ pub fn Grip.slide(edit self, now: Vantage, seen: Point, distance: F64) -> Camera
 }
 
 spec fn is_same_press(one: Grip, other: Grip) -> Bool {
-  one.pressed == other.pressed and identical(one.pressed_in, other.pressed_in)
+  one.tool == other.tool
+    and one.pressed == other.pressed
+    and identical(one.pressed_in, other.pressed_in)
 }
 
 fn Grip.still_holds(edit self, now: Vantage) -> Bool {

@@ -3,7 +3,7 @@ fn opening() -> Vantage {
 }
 
 test "a drag works on each plot that it skips, and a gap in it isn't filled" {
-  var held = Grip(opening(), 14)
+  var held = Grip(:lane, opening(), 14)
   expect held.drag_to(opening(), 16) == [14, 4, 16]
   expect held.drag_to(opening(), none) == [16]
   expect held.drag_to(opening(), 1) == [1]
@@ -12,7 +12,7 @@ test "a drag works on each plot that it skips, and a gap in it isn't filled" {
 type Change = dragged | set_gliding | resized | page_scrolled
 
 test "any change of the view takes the tool off the land" (change: Change) {
-  var now = opening(), held = Grip(opening(), 4)
+  var now = opening(), held = Grip(:lane, opening(), 4)
   expect held.clicked(now) == 4
   match change {
     :dragged => now.camera.drag(Point {}, Point { y: 0.001 })
@@ -27,7 +27,7 @@ test "any change of the view takes the tool off the land" (change: Change) {
 }
 
 test "a grip slides the land a step at a time along a row, as far as the wilds" {
-  var now = Vantage { ..opening(), camera: Camera(Point {}, 0.0) }, held = Grip(now, 38)
+  var now = Vantage { ..opening(), camera: Camera(Point {}, 0.0) }, held = Grip(:lane, now, 38)
   seen = now.camera.motion.apply(sight.center_of(38))
   for (middle, under_pointer) in [(4, 94), (14, 222), (38, 516)] {
     now.camera = held.slide(now, seen, 1.0) else panic("it stopped early")
@@ -40,7 +40,7 @@ test "a grip slides the land a step at a time along a row, as far as the wilds" 
 }
 
 test "once a grip has slid the land, it no longer holds in the view of its press" {
-  var held = Grip(opening(), 4)
+  var held = Grip(:lane, opening(), 4)
   expect held.slide(opening(), Point { y: -0.9 }, 0.1) is not none
   expect held.drag_to(opening(), 14).is_empty()
 }

@@ -126,7 +126,7 @@ pub fn press(event: PointerEvent) {
   if follows_glide(event) { return }
   pressed = target_at(lens_of(event), seen_at(event)) else return
   viewpoint.stop_gliding()
-  @grip = Grip(vantage_of(event), pressed)
+  @grip = Grip(@tool, vantage_of(event), pressed)
   @has_complained = false
   game.begin_stroke()
 }
@@ -150,7 +150,7 @@ pub fn lift(event: PointerEvent) {
   held = @grip.take()
   if not @pointers.lift(event) { return }
   if event.button == 0 and held is some(press) {
-    if press.clicked(vantage_of(event)) is some(target) { use_once(target) }
+    if press.clicked(vantage_of(event)) is some(target) { use_once(press.tool, target) }
   } else {
     viewpoint.glide_to_seen(seen_at(event))
     note_glide(event)
@@ -214,7 +214,7 @@ fn extend_stroke(now: Vantage, seen: Point) {
   target = target_at(now.lens, seen)
   if target is none { @hold = none }
   for along in held.drag_to(now, target) {
-    if use_on(along) is some(:too_poor(cost)) {
+    if use_on(held.tool, along) is some(:too_poor(cost)) {
       if not @has_complained { complain(:too_poor(cost)) }
       @has_complained = true
       @hold = none
@@ -268,7 +268,7 @@ fn slide(seen: Point, distance: F64) {
 pub fn use_on_outlined() {
   if @tool == :look { return }
   match outlined_plot() {
-    some(target) => use_once(target)
+    some(target) => use_once(@tool, target)
     none => toasts.show("Your land ends six steps from the shrine.", kind: :warning)
   }
 }
@@ -277,16 +277,16 @@ fn outlined_plot() -> Plot? {
   land.plot_at((@hovered_tile else viewpoint.destination()).stance.tile)
 }
 
-fn use_once(target: Plot) {
+fn use_once(used: Tool, target: Plot) {
   // Enter doesn't cut a stroke that's under way into two steps of Undo.
   if not (@grip is some(held) and held.vantage == present_vantage()) { game.begin_stroke() }
-  if use_on(target) is some(refusal) { complain(refusal) }
+  if use_on(used, target) is some(refusal) { complain(refusal) }
 }
 
-fn use_on(target: Plot) -> Refusal? {
-  if @tool.piece is some(piece) { return game.lay(target, piece) }
-  if @tool == :clear { game.clear(target) }
-  if @tool == :measure { measuring.peg(target) }
+fn use_on(used: Tool, target: Plot) -> Refusal? {
+  if used.piece is some(piece) { return game.lay(target, piece) }
+  if used == :clear { game.clear(target) }
+  if used == :measure { measuring.peg(target) }
   none
 }
 

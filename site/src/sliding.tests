@@ -342,8 +342,8 @@ test "a second finger ends a slide, and takes the stroke back only within half a
 // The test slides a camera of its own by the clock. The page's may be a frame behind that.
 test "a steered stroke works on just the plots that came under its pointer" {
   set_time_limit(3m)
-  var luck = random.new(each(1..=4)), player = at_shrine("Clear")
-  player.load(all_hedges())
+  var luck = random.new(each(1..=4)), player = at_shrine("Lane")
+  player.load(Layout.empty())
   player.tab.set_frame_rate(20)
   var angle = 6.3 * luck.float(), crossed = Set<Plot>(), near = Set<Plot>()
   player.point(Point.polar(0.78, angle))
@@ -371,11 +371,11 @@ test "a steered stroke works on just the plots that came under its pointer" {
   }
 
   player.tab.pointer_up()
-  cleared = player.changes(all_hedges())
-  expect cleared.size >= 3 and cleared.filter(plot => not near.has(plot)) == []
-  expect land.plots.filter(plot => crossed.has(plot) and not cleared.has(plot)) == []
+  laid = player.changes(Layout.empty())
+  expect laid.size >= 3 and laid.filter(plot => not near.has(plot)) == []
+  expect land.plots.filter(plot => crossed.has(plot) and not laid.has(plot)) == []
   player.tab.click("Undo")
-  expect player.layout() == all_hedges()
+  expect player.layout() == Layout.empty()
 }
 
 // A plot is surely crossed if it's all round the pointer, and near if it's anywhere round it.

@@ -13,6 +13,8 @@ pub table Tool | label: Str | shortcut: Str | piece: Piece? {
   measure      | "Measure"  | "9"           | none
 }
 
+pub fn Tool.lays(self) -> Bool { @piece is not none }
+
 // Whether dragging uses the tool on each plot along the way. Otherwise it moves the view.
 pub fn Tool.paints(self) -> Bool { self is :paddy | :canal | :lane | :hedge | :clear }
 

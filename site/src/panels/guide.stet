@@ -75,8 +75,9 @@ view Rules() {
     <li><strong>"Ducks"</strong> " double the rice of any paddy that hedges or water enclose."</li>
     <li id="long-strokes">
       <strong>"Long strokes"</strong>
-      " run on. Drag a tool out near the rim and hold it there, and the land slides to you. "
-      "Move along the rim to steer, and move in or let go to stop."
+      " run on. Drag what you're laying out near the rim and hold it there, "
+      "and the land slides to you. "
+      "Move along the rim to steer, and move in or let go to stop. Clear never runs on."
     </li>
     <li><strong>"Clearing"</strong> " a plot gives back all that it cost, so try anything."</li>
   </ul>
