@@ -1,0 +1,74 @@
+#!/usr/bin/env python3
+"""A stroke ends when its button is let go, wherever that happens and whatever else is held."""
+import time
+
+from chromium import Player, expect, launch
+
+KEYS = {"Look": "1", "Lane": "4", "Clear": "8"}
+
+# From the shrine, plots 4, 14 and 38 lie one way, and the paddies on 2 and 8 the other.
+LOWER_RIGHT, UPPER_LEFT = -45, 135
+
+
+class Farmer(Player):
+    def __init__(self, browser):
+        super().__init__(browser)
+
+        # A new game isn't saved until it changes, so this lays a lane and undoes it.
+        self.begin_on_4("Lane")
+        self.release("left")
+        self.undo()
+        self.first_pieces, self.first_view = self.pieces(), self.view()
+
+    def begin_on_4(self, tool):
+        self.type(KEYS[tool])
+        self.point(0.48, LOWER_RIGHT)
+        self.press("left")
+        self.point(0.51, LOWER_RIGHT)
+
+    def undo(self):
+        self.type("z", ctrl=True)
+
+    def changes(self):
+        return [plot for plot, piece in enumerate(self.pieces()) if piece != self.first_pieces[plot]]
+
+    def outcome(self):
+        return self.changes(), self.rice(), "still" if self.view() == self.first_view else "moved"
+
+
+def let_go_in_another_tab(browser):
+    for tool, changes, rice in [("Lane", [4], 29), ("Clear", [], 30), ("Look", [], 30)]:
+        with Farmer(browser) as farmer:
+            farmer.begin_on_4(tool)
+            farmer.visit_another_tab()
+            farmer.release("left", is_heard=False)
+            farmer.point(0.85, UPPER_LEFT)
+            time.sleep(3)
+            expect(farmer.outcome(), (changes, rice, "still"), f"{tool}, let go in another tab")
+            farmer.undo()
+            expect(farmer.outcome(), ([], 30, "still"), f"{tool}, after one Undo")
+
+
+def go_on_with_the_right_button(browser):
+    with Farmer(browser) as farmer:
+        farmer.begin_on_4("Clear")
+        farmer.press("right")
+        farmer.release("left")
+        farmer.point(0.85, UPPER_LEFT)
+        expect(farmer.outcome(), ([], 30, "moved"), "Clear, and then the right button alone")
+
+
+def rest_with_the_right_button(browser):
+    with Farmer(browser) as farmer:
+        farmer.begin_on_4("Lane")
+        farmer.point(0.9, LOWER_RIGHT)
+        farmer.press("right")
+        farmer.release("left")
+        time.sleep(5)
+        expect(farmer.outcome(), ([4, 14, 38], 27, "still"), "a rest with the right button alone")
+
+
+with launch() as browser:
+    let_go_in_another_tab(browser)
+    go_on_with_the_right_button(browser)
+    rest_with_the_right_button(browser)
