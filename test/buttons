@@ -42,6 +42,8 @@ def let_go_in_another_tab(browser):
     for tool, changes, rice in [("Lane", [4], 29), ("Clear", [], 30), ("Look", [], 30)]:
         with Farmer(browser) as farmer:
             farmer.begin_on_4(tool)
+            if tool == "Look":
+                farmer.first_view = farmer.view()  # The little drag itself has moved it.
             farmer.visit_another_tab()
             farmer.release("left", is_heard=False)
             farmer.point(0.85, UPPER_LEFT)

@@ -3,6 +3,7 @@ import widgets/toasts
 import widgets/tooltips
 import ./board { Board }
 import ./bustle
+import ./buttons
 import ./charters
 import ./clock
 import ./commands
@@ -72,6 +73,11 @@ claim before Grip.slide(_, now, _, _) { is_present_view(now) }
 
 // A stroke is taken only to a plot that was looked up at a point of the disk.
 claim before Grip.drag_to(_, _, target) { hand.target_at returned target }
+
+// Only a slide, or a move with the left button down, takes a stroke any farther.
+claim before Grip.drag_to(_, _, _) {
+  buttons.during returned :left_down or Hold.advance returned some(_)
+}
 
 // The land slides only as a grip has worked out, and only when a hold says that it's time.
 claim before viewpoint.slide_to(slid) { was_slid(slid) }

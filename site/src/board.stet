@@ -91,7 +91,7 @@ pub view Board() {
     on.pointermove={hand.move(event)}
     on.pointerup={hand.lift(event)}
     on.pointercancel={hand.cancel(event)}
-    on.pointerleave={hand.leave()}
+    on.pointerleave={hand.move_off(event)}
     on.wheel={hand.scroll(event)}
     on.contextmenu={event.prevent_default()}
   >

@@ -84,6 +84,24 @@ test "one finger lays as it goes, and the next touch leaves that, however quick 
   expect player.changes(Layout.starter()) == [4, 15, 16, 21] and player.text("#rice") == "26"
 }
 
+test "a mouse that passes over the disk leaves a finger's stroke and its tap alone" {
+  player = Player()
+  player.tab.click("Lane")
+  slide(player, [15, 4])
+  pass_mouse_over(player)
+  move_to(player, player.seen(16), 1)
+  player.tab.finger_up()
+  slide(player, [21])
+  pass_mouse_over(player)
+  player.tab.finger_up()
+  expect player.changes(Layout.starter()) == [4, 15, 16, 21]
+}
+
+fn pass_mouse_over(player: Player) {
+  player.hover(7)
+  player.tab.hover(css("h1"))
+}
+
 // The finger lands at a point of the disk, or else just outside it.
 fn put_down(player: Player, seen: Point?, finger: Int) {
   (x, y) = player.pixel(seen else Point { x: -0.9, y: 0.9 })

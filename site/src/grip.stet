@@ -16,7 +16,7 @@ pub data Vantage { camera: Camera, lens: Lens, top_left: Point }
 pub type Grip {
   pub readonly tool: Tool,
   pub readonly pressed_in: Vantage,
-  pub readonly vantage: Vantage?,  // This is none once the view has been seen to move.
+  pub readonly vantage: Vantage?,  // This is none once the press has ended, as when the view moves.
   pub readonly pressed: Plot,
   pub readonly last: Plot?,  // Where the pointer was, or none while it's off the workable land.
 }
@@ -77,6 +77,13 @@ pub fn Grip.slide(edit self, now: Vantage, seen: Point, distance: F64) -> Camera
   if sight.plot_at(camera, seen) is none { return none }
   @vantage = Vantage { ..now, camera }
   camera
+}
+
+// The press does nothing more, though its button may still be down.
+pub fn Grip.end(edit self) {
+  claim @vantage is none and is_same_press(self, old self)
+
+  @vantage = none
 }
 
 spec fn is_same_press(one: Grip, other: Grip) -> Bool {

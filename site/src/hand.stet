@@ -2,6 +2,7 @@
 import page
 import extra/gestures { Motion }
 import widgets/toasts
+import ./buttons { Buttons }
 import ./draw/brush { Lens }
 import ./game
 import ./grip { Grip, Vantage }
@@ -27,6 +28,9 @@ pub var tool = Tool.look
 
 var pointers = gestures.Pointers.new()
 var grip: Grip? = none
+
+// The id of the pointer that last pressed the disk, and so has any grip.
+var presser = 0
 
 // The stroke's pointer, while it's resting near the rim or sliding the land.
 var hold: Hold? = none
@@ -120,6 +124,7 @@ pub fn press(event: PointerEvent) {
   claim @hold is none
 
   @pointers.press(event)
+  @presser = event.id
   @grip = none
   @hold = none
   if @pointers.count() > 1 or event.button != 0 or @tool == :look { return }
@@ -134,10 +139,13 @@ pub fn press(event: PointerEvent) {
 pub fn move(event: PointerEvent) {
   claim never uses outlined_plot
   claim never uses game.begin_stroke
+  claim any buttons.during(_) returned down { note_buttons(_, down) called }
 
   @hovered = if event.touch { none } else { seen_at(event) }
+  down = buttons.during(event.handle)
+  note_buttons(event, down)
   motion = @pointers.move(event) else return
-  if @grip is not none and @tool.paints() {
+  if down == :left_down and @grip is not none and @tool.paints() {
     follow_pointer(event, motion)
   } else {
     pan(motion, lens_of(event))
@@ -162,6 +170,24 @@ pub fn cancel(event: PointerEvent) {
 
   @grip = none
   @pointers.cancel(event)
+}
+
+// A drag keeps its pointer even off the disk, so one that leaves is no longer dragging.
+pub fn move_off(event: PointerEvent) {
+  claim never uses Storage
+
+  leave()
+  note_buttons(event, :all_up)
+}
+
+// No lift comes while another button is down, or for one that's let go in another tab.
+fn note_buttons(event: PointerEvent, down: Buttons) {
+  // A grip doesn't outlive its button, and a mouse that passes by leaves a finger's alone.
+  claim if event.id == @presser and down != :left_down { @grip is none }
+  claim if event.id != @presser { identical(@grip, old @grip) }
+
+  if down == :all_up { @pointers.cancel(event) }
+  if down != :left_down and event.id == @presser { let_go() }
 }
 
 pub fn leave() { @hovered = none }
@@ -234,7 +260,7 @@ task run_on_at_the_rim {
 task stop_when_left {
   loop {
     await Window.wait_for(["blur", "visibilitychange"])
-    @hold = none
+    if edit @grip is some(held) { held.end() }
   }
 }
 
