@@ -1,5 +1,6 @@
 import test_tabs { css, wait }
 import ./player { Player, offer }
+import ./rules/land { Plot }
 import ./rules/layout { Layout }
 import ./rules/samples { game_on, long_lanes }
 
@@ -31,6 +32,52 @@ test "a charter leaves Redo on offer, and the keys still work" {
   player.tab.click(offer(:elm))
   player.tab.press("ctrl+shift+z")
   expect player.pieces([4]) == [:hedge] and player.text("#rice, #town-elm .sacks") == "0 | 0 of 300"
+}
+
+test "a charter that would leave under 40 sacks is refused, and changes nothing" {
+  player = Player()
+  player.save(game_on(Layout.empty(), 189))
+  player.tab.click(offer(:alder))
+  before = player.saved()
+  player.tab.click(offer(:bamboo))
+  expect player.text("#rice, .sacks") == "139 | 0 of 300" and player.saved() == before
+  expect player.tab.is_visible("Keep 40 sacks, in store or built, so that you can go on farming.")
+}
+
+test "the last 40 sacks build a farm that earns" {
+  player = Player()
+  player.save(game_on(Layout.empty(), 190))
+  for town in [Town.alder, :bamboo] { player.tab.click(offer(town)) }
+  expect player.text("#rice, .sacks") == "40 | 0 of 300 | 0 of 300"
+  for (tool, plot) in [("Paddy", Plot(1)), ("Hamlet", 5), ("Granary", 17)] {
+    player.tab.click(tool)
+    player.click(plot)
+  }
+
+  expect player.text("#rice, #rate") == "0 | +20"
+}
+
+test "what's built counts toward the 40 sacks" {
+  player = Player()
+  player.save(game_on(Layout.starter(), 50))
+  player.tab.click(offer(:alder))
+  expect player.text("#rice, .sacks") == "0 | 0 of 300"
+}
+
+test "a charter that the store can't pay for is refused for that, even on bare land" {
+  player = Player()
+  player.save(game_on(Layout.empty(), 49))
+  player.tab.click(offer(:alder))
+  expect player.tab.is_visible("That takes 50 sacks of rice, and you have 49.")
+}
+
+test "a saved game that's already under 40 sacks still loads" {
+  player = Player()
+  var reign = game_on(Layout.empty(), 30)
+  reign.estate.pay(28)
+  player.save(reign)
+  player.tab.reload()
+  expect player.text("#rice") == "2" and player.saved() == reign
 }
 
 type Press = click | slow_click | tap | enter | space | screen_reader
