@@ -4,7 +4,7 @@ import ./carriers { Delivery }
 import ./cord { Cord }
 import ./decrees { Decree }
 import ./estate { Estate }
-import ./layout { Layout }
+import ./layout { Layout, Piece }
 import ./ledger { Ledger, has_been_offered, sacks_at, total }
 import ./survey { Survey }
 import ./towns { Town }
@@ -56,6 +56,12 @@ pub fn Reign.buy_charter(edit self, town: Town, shown: Size, reserved: Size = 0)
     @ledger.has_charter(town) and @estate.rice() == old @estate.rice() - shown
   } else {
     identical(self, old self)
+  }
+
+  // Whoever buys one can still clear the land and build the smallest farm.
+  claim if result is none {
+    @estate.rice() + @estate.layout.cost()
+      >= Piece.paddy.cost + Piece.hamlet.cost + Piece.granary.cost
   }
 
   // Nobody pays twice for a charter, or loses anything but its price.

@@ -1,3 +1,6 @@
+import ./carriers { Traffic }
+import ./land { Plot }
+
 test "a new game's land earns no decree's reward" {
   decree = each(Decree.all)
   before = Reign { ..Reign(), fulfilled: Int(decree) }
@@ -44,6 +47,22 @@ test "a charter is refused for want of a sack, or at any price but its own" {
   before = copy reign
   expect reign.buy_charter(:elm, each(0, 49, 100)) == :price_changed(50)
   expect reign.buy_charter(:elm, 50, reserved: 100) == :too_poor(50) and reign == before
+}
+
+test "whatever is cleared and bought, a farm can be built again, and earns" (earned: u8, kept: u8) {
+  var reign = Reign(), traffic = Traffic()
+  built = land.plots.filter(plot => reign.estate.layout.at(plot) != :meadow)
+  reign.estate.earn(earned)
+  for plot in built[Int(kept) % built.size..] { reign.estate.clear(plot) }
+  for town in Town.all { _ = reign.buy_charter(town, reign.ledger.price()) }
+  for plot in built { reign.estate.clear(plot) }
+  for (plot, piece) in [(Plot(1), Piece.paddy), (5, :hamlet), (17, :granary)] {
+    expect reign.estate.lay(plot, piece) is none
+  }
+
+  (before, survey) = (reign.estate.rice(), Survey(reign.estate.layout))
+  for _ in 0..3 { reign.receive(traffic.advance(survey)) }
+  expect reign.estate.rice() > before
 }
 
 test "a save from before the towns has no charters" {
