@@ -3,7 +3,7 @@ import widgets/toasts
 import ./fingers
 import ./game
 import ./rules/ledger { Ledger }
-import ./rules/reign { NoSale, Reign }
+import ./rules/reign { NoSale, Reign, smallest_farm }
 import ./rules/towns { Town }
 
 // A tab that slept catches up as soon as it's used, and redraws its prices before a button hears
@@ -33,6 +33,8 @@ fn complain(town: Town, refusal: NoSale, reserved: Size) {
     :already_bought => "{town.label} already has its charter."
     :price_changed(price) => "The price is now {price.with_commas()} sacks, so nothing was bought."
     :too_poor(price) => "That takes {price.with_commas()} sacks of rice, and you have {max(game.rice - reserved, 0).with_commas()}."
+    :leaves_too_little =>
+      "Keep {smallest_farm} sacks, in store or built, so that you can go on farming."
   }
 
   toasts.show(message, kind: :warning)

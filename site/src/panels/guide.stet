@@ -93,7 +93,8 @@ view TownRules() {
     </li>
     <li>
       <strong>"Charters"</strong> " are sold in the Towns panel, with no refunds. "
-      "The first costs 50 sacks, and each later one twice the last."
+      "The first costs 50 sacks, and each later one twice the last. "
+      "You have to keep 40 sacks, in store or built."
     </li>
     <li>
       <strong>"A chartered town"</strong>

@@ -9,12 +9,19 @@ import ./ledger { Ledger, has_been_offered, sacks_at, total }
 import ./survey { Survey }
 import ./towns { Town }
 
+// What a paddy, a hamlet and a granary cost. With less, nothing could ever be earned again.
+pub const smallest_farm = 40
+
 // `fulfilled` counts the decrees whose rewards have been taken. `era` counts the times that the
 // player has started over, which is how every tab can tell a new game from a change to the old.
 pub data Reign { estate: Estate, fulfilled: Size = 0, era: Size = 0, ledger: Ledger = Ledger() }
 pub Reign is Json
 
-pub type NoSale = already_bought | price_changed(price: Size) | too_poor(price: Size)
+pub type NoSale =
+  | already_bought
+  | price_changed(price: Size)
+  | too_poor(price: Size)
+  | leaves_too_little
 
 pub fn Reign.new() -> Reign { Reign { estate: Estate(Layout.starter()) } }
 
@@ -50,7 +57,8 @@ pub fn Reign.buy_charter(edit self, town: Town, shown: Size, reserved: Size = 0)
   claim (result is none)
     == (not old @ledger.has_charter(town)
       and shown == old @ledger.price()
-      and shown + reserved <= old @estate.rice())
+      and shown + reserved <= old @estate.rice()
+      and shown + 40 <= old @estate.rice() + old @estate.layout.cost())
 
   claim if result is none {
     @ledger.has_charter(town) and @estate.rice() == old @estate.rice() - shown
@@ -76,6 +84,7 @@ pub fn Reign.buy_charter(edit self, town: Town, shown: Size, reserved: Size = 0)
   if @ledger.has_charter(town) { return :already_bought }
   if price != shown { return :price_changed(price) }
   if price > @estate.rice() - reserved { return :too_poor(price) }
+  if @estate.earned - price < smallest_farm { return :leaves_too_little }
   @estate.pay(price)
   @ledger.grant_charter(town)
   none

@@ -49,6 +49,16 @@ test "a charter is refused for want of a sack, or at any price but its own" {
   expect reign.buy_charter(:elm, 50, reserved: 100) == :too_poor(50) and reign == before
 }
 
+test "every other refusal comes before the one for leaving too little" {
+  var reign = Reign { estate: Estate(Layout.empty()) }
+  reign.ledger.grant_charter(:alder)
+  reign.estate.earn(109)
+  expect reign.buy_charter(:alder, 100) == :already_bought
+  expect reign.buy_charter(:elm, 50) == :price_changed(100)
+  expect reign.buy_charter(:elm, 100, reserved: 40) == :too_poor(100)
+  expect reign.buy_charter(:elm, 100) == :leaves_too_little
+}
+
 test "whatever is cleared and bought, a farm can be built again, and earns" (earned: u8, kept: u8) {
   var reign = Reign(), traffic = Traffic()
   built = land.plots.filter(plot => reign.estate.layout.at(plot) != :meadow)
