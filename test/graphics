@@ -29,15 +29,35 @@ def pictures(player):
     return dict(player.ask(f"{CANVASES}.map({CHECKSUM})"))
 
 
-def reset_graphics(player):
+def check_reset(player, when, is_hidden=False):
+    def crash():
+        player.browser.send("Browser.crashGpuProcess")
+
+    before = pictures(player), player.saved()
     player.ask(f"window.lost = new Set({CANVASES})")
     player.ask("addEventListener('contextrestored', event => lost.delete(event.target), true)")
-    player.browser.send("Browser.crashGpuProcess")
+    if is_hidden:
+        player.visit_another_tab(meanwhile=crash)
+    else:
+        crash()
     wait_until(lambda: player.ask("lost.size") == 0, "the canvases were given back")
+    time.sleep(1)
+    expect((pictures(player), player.saved()), before, f"a second after a reset {when}")
 
 
 with launch(*ON_GPU) as browser, Player(browser) as player:
-    before = pictures(player), player.saved()
-    reset_graphics(player)
-    time.sleep(1)
-    expect((pictures(player), player.saved()), before, "a second after a reset")
+    check_reset(player, "in a new game")
+
+    # These lay a hedge, and pull a cord.
+    for key, directions in [("7", [-45]), ("9", [45, -135])]:
+        player.type(key)
+        for degrees in directions:
+            player.point(0.5, degrees)
+            player.press("left")
+            player.release("left")
+    expect(player.rice(), 28, "the store after laying a hedge")
+    check_reset(player, "for the second time, with a hedge and a cord")
+
+# Chromium gives up on a GPU that has crashed three times, so this starts another.
+with launch(*ON_GPU) as browser, Player(browser) as player:
+    check_reset(player, "while the tab was hidden", is_hidden=True)
