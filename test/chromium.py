@@ -146,9 +146,10 @@ class Player:
         if is_heard:
             self.report_mouse("mouseReleased", button, clickCount=1)
 
-    def visit_another_tab(self):
+    def visit_another_tab(self, meanwhile=lambda: None):
         other = self.browser.send("Target.createTarget", url="about:blank", **self.context)
         wait_until(lambda: self.ask("document.hidden"), "the tab was hidden")
+        meanwhile()
         self.send("Page.bringToFront")
         self.browser.send("Target.closeTarget", **other)
         wait_until(lambda: not self.ask("document.hidden"), "the tab came back")

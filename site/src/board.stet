@@ -20,9 +20,14 @@ import ./viewpoint
 // All that the landscape's picture depends on.
 data Painted { motion: Isometry, layout: Layout, pixels: Int, lens: Lens }
 
+// What the landscape's canvas shows, or none while it's blank.
+var painted: Painted? = none
+
 fn keep_landscape_painted(canvas: HTMLCanvasElement) {
   sprites = Sprites()
-  var painted: Painted? = none
+
+  // A browser that has reset its graphics gives the canvas back blank.
+  canvas.on_contextrestored(_ => @painted = none)
   loop {
     _ = await Window.next_frame()
     easel = Easel.on(canvas, viewpoint.camera, sprites) else continue
@@ -33,8 +38,8 @@ fn keep_landscape_painted(canvas: HTMLCanvasElement) {
       lens: easel.lens,
     }
 
-    if painted != wanted { landscape.paint(easel, game.survey, viewpoint.wilds) }
-    painted = wanted
+    if @painted != wanted { landscape.paint(easel, game.survey, viewpoint.wilds) }
+    @painted = wanted
   }
 }
 
