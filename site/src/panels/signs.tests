@@ -1,3 +1,4 @@
+import random
 import test_tabs { BoundingBox, css, wait }
 import ../plane/disk { Point }
 import ../player { Player, all_hedges }
@@ -61,4 +62,57 @@ test "on a small phone, a sign by the corner buttons takes a tap, and so does Pa
   expect player.text("#report").ends_with("{town.label}'s market.")
   tap_middle(player, "Pause")
   expect player.tab.is_visible("Resume")
+}
+
+// A sign can stand anywhere round the rim, so this covers every view. It gives the pixels between
+// the ring that the signs sweep and the nearest corner button.
+fn room_beside_signs(player: Player) -> F64 {
+  rim = player.tab.bounding_box(css("#land"))
+  reach = (rim.width / 2.0 + 15.0).hypot(sign_width / 2.0)
+  buttons = player.tab.bounding_boxes(css(".corner button"))
+  gaps = buttons.map(
+    box => (middle_of(box) - middle_of(rim)).length() - max(box.width, box.height) / 2.0 - reach
+  )
+  gaps.min() else panic("there are no buttons")
+}
+
+test "on any screen, either way up, no sign can reach a corner button" {
+  set_time_limit(3m)
+  player = Player.unpaused(has_touch: each(true, false))
+  for short in [320, 336, 352, 360, 375, 383, 384, 390, 403, 412, 511, 512, 600] {
+    for long in [568, 703, 704, 1056] {
+      for (width, height) in [(short, long), (long, short)] {
+        player.tab.resize(width, height)
+        expect (width, height, room_beside_signs(player) > 0.0) == (width, height, true)
+      }
+    }
+  }
+}
+
+test "in any view, each sign and each corner button is on top at its middle" {
+  set_time_limit(3m)
+  (width, height) = each((320, 568), (568, 320), (375, 667), (667, 375), (844, 390))
+  player = Player.unpaused(width: width, height: height, has_touch: true)
+
+  // This puts both Undo and Redo on offer.
+  player.tab.press("4")
+  for plot in [4, 21] { player.click(plot) }
+  player.tab.press("ctrl+z")
+  wait(200ms)
+  var luck = random.new(width)
+  for _ in 0..6 {
+    // Pointing fails if anything else is in the way.
+    for name in player.tab.texts(css(".sign")) { point_at_middle(player, css(".sign", text: name)) }
+    for label in ["How to play", "Undo", "Redo", "Pause", "Glide to the shrine"] {
+      point_at_middle(player, label)
+    }
+
+    pull = Point.polar(70.0, 6.3 * luck.float())
+    player.tab.scroll_by(css("#land"), pull.x, pull.y)
+  }
+}
+
+fn point_at_middle(player: Player, target: Str) {
+  box = player.tab.bounding_box(target)
+  player.tab.point_at(target, box.width / 2.0, box.height / 2.0)
 }
