@@ -64,13 +64,22 @@ h1 { font-size: 1.6rem; line-height: 1.05 }
 .disk.aiming { cursor: crosshair }
 .disk canvas { position: absolute; inset: 0; width: 100%; height: 100%; border-radius: 50% }
 
-.corner { position: absolute; display: flex; gap: 0.35rem }
+/* Only the buttons take a tap, since a sign may stand in the box that's round them. */
+.corner { position: absolute; display: flex; gap: 0.35rem; pointer-events: none }
 .corner.top { top: 0 }
 .corner.bottom { bottom: 0 }
 .corner.left { left: 0 }
 .corner.right { right: 0 }
-.corner button { width: 2.25rem; height: 2.25rem; border-radius: 50% }
+.corner button { width: 2.25rem; height: 2.25rem; border-radius: 50%; pointer-events: auto }
 .corner button:not(.primary) { border: 1px solid var(--rule); background: var(--sheet) }
+
+/* Here two buttons in a row would reach the signs, so each pair follows the rim. */
+@container (width < 27rem) and (height < 27rem) {
+  .corner.bottom { align-items: end; gap: 0; margin: -0.25rem }
+  .corner button { min-height: 0 }
+  .corner button + button { margin-left: -0.55rem }
+  .corner.bottom.left > :first-child, .corner.bottom.right > :last-child { margin-bottom: 1.7rem }
+}
 
 .game > aside {
   grid-area: side;

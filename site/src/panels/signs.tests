@@ -101,8 +101,9 @@ test "in any view, each sign and each corner button is on top at its middle" {
   wait(200ms)
   var luck = random.new(width)
   for _ in 0..6 {
-    // Pointing fails if anything else is in the way.
-    for name in player.tab.texts(css(".sign")) { point_at_middle(player, css(".sign", text: name)) }
+    names = player.tab.texts(css(".sign"))
+    expect names.size >= 7
+    for name in names { point_at_middle(player, css(".sign", text: name)) }
     for label in ["How to play", "Undo", "Redo", "Pause", "Glide to the shrine"] {
       point_at_middle(player, label)
     }
@@ -112,6 +113,7 @@ test "in any view, each sign and each corner button is on top at its middle" {
   }
 }
 
+// This fails if anything else is in the way.
 fn point_at_middle(player: Player, target: Str) {
   box = player.tab.bounding_box(target)
   player.tab.point_at(target, box.width / 2.0, box.height / 2.0)
