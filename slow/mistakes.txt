@@ -167,6 +167,16 @@ rim.stet caught by sliding.tests
 - const tremble = 9.0
 + const tremble = 1.0
 
+Clear runs on at the rim
+tools.stet caught by prove
+- { @piece is not none }
++ { @piece is not none or self == :clear }
+
+a grip outlives the left button while the right is down
+hand.stet caught by prove
+- if down != :left_down and event.id
++ if down == :all_up and event.id
+
 # The cord.
 
 the cord takes the shallowest way
@@ -282,8 +292,8 @@ game.stet caught by hand.tests
 
 two uses of Enter are undone together
 hand.stet caught by hand.tests
-- some(target) => use_once(target)
-+ some(target) => if use_on(target) is some(refusal) { complain(refusal) }
+- some(target) => use_once(@tool, target)
++ some(target) => if use_on(@tool, target) is some(refusal) { complain(refusal) }
 
 a stroke doesn't say that the rice has run out
 hand.stet caught by hand.tests
@@ -301,6 +311,11 @@ a charter is sold at a higher price than was shown
 rules/reign.stet caught by prove
 - if price != shown
 + if price < shown
+
+a charter leaves a sack too few for a farm
+rules/reign.stet caught by prove
+- smallest_farm = 40
++ smallest_farm = 39
 
 a press is held to the price that's drawn after it
 panels/towns.stet caught by charters.tests
