@@ -32,7 +32,8 @@ class Farmer(Player):
         self.type("z", ctrl=True)
 
     def changes(self):
-        return [plot for plot, piece in enumerate(self.pieces()) if piece != self.first_pieces[plot]]
+        pieces = self.pieces()
+        return [plot for plot, first in enumerate(self.first_pieces) if pieces[plot] != first]
 
     def outcome(self):
         return self.changes(), self.rice(), "still" if self.view() == self.first_view else "moved"

@@ -23,7 +23,12 @@ pub fn Player.new(width: Int = 1280, height: Int = 800, pixel_ratio: F64 = 1.0) 
 }
 
 // A tab that has just been opened, and hasn't been touched.
-pub fn Player.unpaused(width: Int = 1280, height: Int = 800, pixel_ratio: F64 = 1.0, has_touch: Bool = false) -> Player {
+pub fn Player.unpaused(
+  width: Int = 1280,
+  height: Int = 800,
+  pixel_ratio: F64 = 1.0,
+  has_touch: Bool = false,
+) -> Player {
   tab = open_blank_tab()
   if has_touch { tab.add_touch_screen() }
   tab.resize(width, height, pixel_ratio: pixel_ratio)
