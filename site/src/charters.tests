@@ -168,5 +168,5 @@ test "a charter isn't bought with a refund that a second finger may take back" {
   expect player.text("#rice") == "56"
   expect player.tab.is_visible("That takes 50 sacks of rice, and you have 30.")
   player.tab.finger_down(css("#land"), x, y, finger: 2)
-  expect player.changes(Layout.starter()) == [] and player.text("#rice") == "30"
+  expect player.changed_plots() == [] and player.text("#rice") == "30"
 }

@@ -40,7 +40,7 @@ test "two fingers clear nothing, though the first slid before the second landed"
   player.tab.hover(css("h1"))
   expect player.text("#place") == "Ring 2"
   look_around(player, 1, 200ms)
-  expect player.changes(Layout.starter()) == [] and player.text("#rice, #rate") == "30 | +34"
+  expect player.changed_plots() == [] and player.text("#rice, #rate") == "30 | +34"
   expect player.tab.is_disabled("Undo") and player.text("#place") == "Ring 1"
 }
 
@@ -67,10 +67,10 @@ test "a second finger that comes late leaves the stroke, as one step of Undo" {
   player.tab.finger_move(css("#land"), x + 100.0, y - 150.0, finger: 2)
   player.tab.finger_up()
   player.tab.finger_up(finger: 2)
-  expect player.changes(Layout.starter()) == [4, 15, 16] and player.text("#rice") == "27"
+  expect player.changed_plots() == [4, 15, 16] and player.text("#rice") == "27"
   expect player.text("#place") != "Ring 2"
   player.tab.click("Undo")
-  expect player.changes(Layout.starter()) == [] and player.tab.is_disabled("Undo")
+  expect player.changed_plots() == [] and player.tab.is_disabled("Undo")
 }
 
 test "one finger lays as it goes, and the next touch leaves that, however quick they are" {
@@ -81,7 +81,7 @@ test "one finger lays as it goes, and the next touch leaves that, however quick 
   player.tab.finger_up()
   slide(player, [21])
   player.tab.finger_up()
-  expect player.changes(Layout.starter()) == [4, 15, 16, 21] and player.text("#rice") == "26"
+  expect player.changed_plots() == [4, 15, 16, 21] and player.text("#rice") == "26"
 }
 
 test "a mouse that passes over the disk leaves a finger's stroke and its tap alone" {
@@ -94,7 +94,7 @@ test "a mouse that passes over the disk leaves a finger's stroke and its tap alo
   slide(player, [21])
   pass_mouse_over(player)
   player.tab.finger_up()
-  expect player.changes(Layout.starter()) == [4, 15, 16, 21]
+  expect player.changed_plots() == [4, 15, 16, 21]
 }
 
 fn pass_mouse_over(player: Player) {
@@ -165,7 +165,7 @@ test "the second finger has just half a second, counted from the first one's lan
   move_to(player, player.seen(1, x: 0.5), 1)
   wait(gap - 300ms)
   put_down(player, Point {}, 2)
-  expect player.changes(Layout.starter()).size == cleared
+  expect player.changed_plots().size == cleared
 }
 
 test "keys that are pressed between the two fingers don't save the stroke" {
@@ -177,9 +177,9 @@ test "keys that are pressed between the two fingers don't save the stroke" {
   slide(player, [15, 4])
   player.tab.press(key)
   put_down(player, Point {}, 2)
-  expect player.changes(Layout.starter()) == [21] and player.tab.is_disabled("Redo")
+  expect player.changed_plots() == [21] and player.tab.is_disabled("Redo")
   player.tab.press("ctrl+z")
-  expect player.changes(Layout.starter()) == []
+  expect player.changed_plots() == []
 }
 
 // The carriers are on the road at the third beat, and deliver at the fourth.
@@ -194,7 +194,7 @@ test "the carriers lose nothing to two fingers, though a beat comes between them
   wait(450ms)
   put_down(player, Point {}, 2)
   wait(4050ms - start)
-  expect player.changes(Layout.starter()) == [] and player.text("#rice") == "34"
+  expect player.changed_plots() == [] and player.text("#rice") == "34"
 }
 
 test "two fingers in one tab leave another's Undo as it was" {
@@ -204,9 +204,9 @@ test "two fingers in one tab leave another's Undo as it was" {
   first.click(21)
   second.tab.click("Clear")
   look_around(second, 1, 200ms)
-  expect second.changes(Layout.starter()) == [21] and second.tab.is_disabled("Undo")
+  expect second.changed_plots() == [21] and second.tab.is_disabled("Undo")
   first.tab.click("Undo")
-  expect first.changes(Layout.starter()) == []
+  expect first.changed_plots() == []
 }
 
 test "what another tab builds between the two fingers stays, and only that" {
@@ -218,7 +218,7 @@ test "what another tab builds between the two fingers stays, and only that" {
   built.put(21, :granary)
   player.load(built, is_heard: is_heard)
   put_down(player, Point {}, 2)
-  expect player.changes(Layout.starter()) == [21] and player.tab.is_disabled("Undo")
+  expect player.changed_plots() == [21] and player.tab.is_disabled("Undo")
 }
 
 test "two fingers bring nothing back from a game that another tab has ended" {
@@ -229,7 +229,7 @@ test "two fingers bring nothing back from a game that another tab has ended" {
   slide(player, [4, 14])
   player.tab.store(:local, "paddies", json.encode(Reign { ..Reign(), era: 1 }), is_heard: false)
   put_down(player, Point {}, 2)
-  expect player.changes(Layout.starter()) == [] and player.tab.is_disabled("Undo")
+  expect player.changed_plots() == [] and player.tab.is_disabled("Undo")
 }
 
 test "if another tab spends a stroke's refund between the two fingers, the stroke is left to Undo" {
@@ -244,5 +244,5 @@ test "if another tab spends a stroke's refund between the two fingers, the strok
   reign.estate.earn(20)
   player.save(reign)
   player.tab.press("ctrl+z")
-  expect player.changes(Layout.starter()) == [] and player.text("#rice") == "0"
+  expect player.changed_plots() == [] and player.text("#rice") == "0"
 }

@@ -343,7 +343,7 @@ test "a quick sweep with Clear takes the lane that it ends on, and not the one b
   player = Player()
   player.tab.click("Clear")
   player.drag([179, 74])
-  expect player.changes(Layout.starter()) == [74]
+  expect player.changed_plots() == [74]
 }
 
 test "a stroke works on the plots that the pointer crosses, however fast it goes" {
@@ -395,7 +395,7 @@ test "paging down with Clear held clears nothing that slides under the mouse" {
   // The page has scrolled by 363 pixels, so the mouse itself moves only ten.
   player.tab.point_at(css("#land"), 280.0, 463.0)
   player.tab.pointer_up()
-  expect player.changes(Layout.starter()) == []
+  expect player.changed_plots() == []
 }
 
 test "a stroke doesn't go on behind the guide" {
@@ -406,7 +406,7 @@ test "a stroke doesn't go on behind the guide" {
   player.tab.press("?")
   player.tab.point_at(css("dialog.guide"), 100.0, 100.0)
   player.tab.pointer_up()
-  expect player.changes(Layout.starter()) == []
+  expect player.changed_plots() == []
 }
 
 type Interruption = wheel | arrow | glide | page_down | resize | guide | other_tool

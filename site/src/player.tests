@@ -22,6 +22,13 @@ pub fn Player.new(width: Int = 1280, height: Int = 800, pixel_ratio: F64 = 1.0) 
   player
 }
 
+// The same, with the shrine brought to the center.
+pub fn Player.at_shrine(width: Int = 1280, height: Int = 800, pixel_ratio: F64 = 1.0) -> Player {
+  var player = Player(width: width, height: height, pixel_ratio: pixel_ratio)
+  player.center_on_shrine()
+  player
+}
+
 // A tab that has just been opened, and hasn't been touched.
 pub fn Player.unpaused(
   width: Int = 1280,
@@ -75,6 +82,14 @@ pub fn Player.arrive(edit self, plot: Plot) {
   @camera.glide_to(sight.center_of(plot))
   @camera.finish_glide()
 }
+
+pub fn Player.center_on_shrine(edit self) {
+  @tab.press("h")
+  @arrive(land.shrine)
+}
+
+// Where the signs on the rim are. They turn with any move of the land.
+pub fn Player.view(self) -> Text { "{@tab.bounding_boxes(css(".sign"))}" }
 
 // The color of the landscape at a point of a plot, as in "#4fa8c9".
 pub fn Player.color(self, plot: Plot, x: F64 = 0.0, y: F64 = 0.0) -> Text {
@@ -134,6 +149,9 @@ pub fn Player.changes(self, before: Layout) -> List<Plot> {
   layout = @layout()
   land.plots.filter(plot => layout.at(plot) != before.at(plot))
 }
+
+// The plots on which it differs from a new game's.
+pub fn Player.changed_plots(self) -> List<Plot> { @changes(Layout.starter()) }
 
 // The button that sells a town's charter.
 pub fn offer(town: Town) -> Text { css("#town-{town.name} .offer") }

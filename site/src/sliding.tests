@@ -15,10 +15,9 @@ with test_tabs
 type Pointer = mouse | finger
 
 // A paused game with the shrine in the middle, and a tool in hand. A finger is on a phone.
-fn at_shrine(tool: Str, pointer: Pointer = :mouse) -> Player {
-  var player = if pointer == :finger { Player(width: 390, height: 844) } else { Player() }
-  player.tab.press("h")
-  player.arrive(0)
+fn holding(tool: Str, pointer: Pointer = :mouse) -> Player {
+  (width, height) = if pointer == :finger { (390, 844) } else { (1280, 800) }
+  player = Player.at_shrine(width: width, height: height)
   player.tab.click(tool)
   player
 }
@@ -41,11 +40,6 @@ fn drag_out(player: Player, plot: Plot, pointer: Pointer = :mouse, radius: F64 =
   }
 }
 
-fn built(player: Player) -> List<Plot> { player.changes(Layout.starter()) }
-
-// The signs on the rim turn with any move of the land.
-fn view_of(player: Player) -> Text { "{player.tab.bounding_boxes(css(".sign"))}" }
-
 fn with_sacks(layout: Layout, sacks: Size) -> Reign {
   var estate = Estate(layout)
   estate.pay(30)
@@ -56,53 +50,55 @@ fn with_sacks(layout: Layout, sacks: Size) -> Reign {
 test "a lane runs on to the border, and is one step of Undo" {
   set_time_limit(2m)
   pointer = each(Pointer.all)
-  player = at_shrine("Lane", pointer: pointer)
+  player = holding("Lane", pointer: pointer)
   drag_out(player, 4, pointer: pointer)
   wait(10s)
   row: List<Plot> = [4, 14, 38, 94, 222, 516]
-  expect built(player) == row and player.pieces(row).all(piece => piece == :lane)
+  expect player.changed_plots() == row and player.pieces(row).all(piece => piece == :lane)
   expect player.text("#rice") == "24"
   if pointer == :finger { player.tab.finger_up() } else { player.tab.pointer_up() }
   player.tab.click("Undo")
-  expect built(player) == [] and player.text("#rice") == "30" and player.tab.is_disabled("Undo")
+  expect player.changed_plots() == []
+    and player.text("#rice") == "30"
+    and player.tab.is_disabled("Undo")
   player.tab.click("Redo")
-  expect built(player) == row and player.text("#rice") == "24"
+  expect player.changed_plots() == row and player.text("#rice") == "24"
   player.tab.click("Clear")
   player.click_at(Point {})
-  expect built(player) == [4, 14, 38, 222, 516]
+  expect player.changed_plots() == [4, 14, 38, 222, 516]
 }
 
 test "a drag that's let go at once slides nothing" {
-  player = at_shrine("Lane")
-  before = view_of(player)
+  player = holding("Lane")
+  before = player.view()
   drag_out(player, 4)
   player.tab.pointer_up()
   wait(3s)
-  expect built(player) == [4, 14, 38] and view_of(player) == before
+  expect player.changed_plots() == [4, 14, 38] and player.view() == before
 }
 
 test "a drag that rests short of the band slides nothing" {
-  player = at_shrine("Lane")
-  before = view_of(player)
+  player = holding("Lane")
+  before = player.view()
   drag_out(player, 4, radius: 0.7)
   wait(3s)
   player.tab.pointer_up()
-  expect built(player) == [4, 14] and view_of(player) == before
+  expect player.changed_plots() == [4, 14] and player.view() == before
 }
 
 test "a press in the band that hasn't been dragged slides nothing, even if it trembles" {
-  player = at_shrine("Lane")
-  before = view_of(player)
+  player = holding("Lane")
+  before = player.view()
   player.hover(38)
   player.tab.pointer_down()
   player.point(player.seen(38, y: 0.1))
   wait(3s)
   player.tab.pointer_up()
-  expect built(player) == [38] and view_of(player) == before
+  expect player.changed_plots() == [38] and player.view() == before
 }
 
 test "a lane that runs on bridges canals and passes a hamlet" {
-  player = at_shrine("Lane")
+  player = holding("Lane")
   var start = Layout.starter()
   start.put(78, :hamlet)
   player.save(with_sacks(start, 18))
@@ -117,15 +113,15 @@ test "a lane that runs on bridges canals and passes a hamlet" {
 }
 
 test "a hedge that runs on passes paddies and a spring" {
-  player = at_shrine("Hedge")
+  player = holding("Hedge")
   drag_out(player, 2)
   wait(10s)
-  expect built(player) == [24, 62, 346] and player.text("#rice") == "24"
+  expect player.changed_plots() == [24, 62, 346] and player.text("#rice") == "24"
   expect player.pieces([2, 8, 24, 62, 346]) == [:paddy, :paddy, :hedge, :hedge, :hedge]
 }
 
 test "a canal stops at the plot that the store can't pay for, and says so once" {
-  player = at_shrine("Canal")
+  player = holding("Canal")
   player.save(with_sacks(Layout.starter(), 5))
   drag_out(player, 3)
   wait(3s)
@@ -137,13 +133,13 @@ test "a canal stops at the plot that the store can't pay for, and says so once" 
     expect player.tab.count(css(".toast")) == 0
   }
 
-  expect built(player) == [31, 78] and player.pieces([31, 78]) == [:canal, :canal]
+  expect player.changed_plots() == [31, 78] and player.pieces([31, 78]) == [:canal, :canal]
   expect player.text("#rice, #piece, #place") == "1 | Meadow | Ring 5"
 }
 
 // Drags a lane out from 4, and waits until the slide has just laid 94.
 fn under_way() -> Player {
-  player = at_shrine("Lane")
+  player = holding("Lane")
   drag_out(player, 4)
   expect becomes_true(3s, () => player.pieces([94]) == [:lane])
   player
@@ -152,26 +148,26 @@ fn under_way() -> Player {
 test "moving back to the middle stops the slide" {
   player = under_way()
   player.point(Point {})
-  stopped = view_of(player)
+  stopped = player.view()
   wait(5s)
-  expect built(player) == [4, 14, 38, 94] and player.text("#rice") == "26"
-  expect view_of(player) == stopped
+  expect player.changed_plots() == [4, 14, 38, 94] and player.text("#rice") == "26"
+  expect player.view() == stopped
 }
 
 test "a notch of the wheel ends a stroke that's running on" {
   player = under_way()
   player.tab.scroll_by(css("#land"), 0.0, 100.0)
-  scrolled = view_of(player)
+  scrolled = player.view()
   wait(5s)
-  expect built(player) == [4, 14, 38, 94] and player.text("#rice") == "26"
-  expect view_of(player) == scrolled
+  expect player.changed_plots() == [4, 14, 38, 94] and player.text("#rice") == "26"
+  expect player.view() == scrolled
 }
 
 test "a slide begins after half a second of trembling, and goes a step a second" {
   set_time_limit(2m)
-  player = at_shrine("Lane")
+  player = holding("Lane")
   player.tab.set_frame_rate(each(10, 30))
-  before = view_of(player)
+  before = player.view()
   drag_out(player, 4)
   for shake in [3.0, -3.0, 3.0, 0.0] {
     wait(120ms)
@@ -179,25 +175,25 @@ test "a slide begins after half a second of trembling, and goes a step a second"
     player.tab.point_at(css("#land"), x + shake, y + shake)
   }
 
-  expect view_of(player) == before
+  expect player.view() == before
 
   // The pointer is 2.77 steps out, so 94 comes after 0.73 of a step, and 222 a step later.
   for (pause, count) in [(650ms, 3), (250ms, 4), (750ms, 4), (250ms, 5)] {
     wait(pause)
-    expect built(player).size == count
+    expect player.changed_plots().size == count
   }
 }
 
 test "a pointer that keeps moving in the band slides nothing" {
-  player = at_shrine("Lane")
-  before = view_of(player)
+  player = holding("Lane")
+  before = player.view()
   drag_out(player, 4)
   for at in 0..8 {
     wait(400ms)
     player.point(out_past(player, 4, radius: if at % 2 == 0 { 0.85 } else { 0.9 }))
   }
 
-  expect view_of(player) == before
+  expect player.view() == before
 }
 
 type Stop = lift | too_small | across_the_middle | inside_the_band
@@ -213,33 +209,33 @@ test "a slide stops when the pointer lifts or leaves the band, until it rests th
     :inside_the_band => player.point(out_past(player, 4, radius: 0.79))
   }
 
-  stopped = view_of(player)
+  stopped = player.view()
   wait(if stop == :across_the_middle { 450ms } else { 2s })
-  expect view_of(player) == stopped
+  expect player.view() == stopped
   player.point(out_past(player, 4, radius: 0.81))
   wait(450ms)
-  expect view_of(player) == stopped
+  expect player.view() == stopped
   wait(6s)
-  expect built(player).has(516) == (stop != :lift)
+  expect player.changed_plots().has(516) == (stop != :lift)
 }
 
 test "resting again slides nothing at the wilds, or while the store is still short" {
   set_time_limit(2m)
   sacks: Size = each(4, 30)
-  player = at_shrine("Lane")
+  player = holding("Lane")
   player.save(with_sacks(Layout.starter(), sacks))
   drag_out(player, 4)
   wait(6s)
-  stopped = view_of(player)
+  stopped = player.view()
   player.point(out_past(player, 4, radius: 0.93))
   wait(2s)
-  expect view_of(player) == stopped and player.tab.count(css(".toast")) == 0
+  expect player.view() == stopped and player.tab.count(css(".toast")) == 0
   expect player.text("#piece, #place")
     == if sacks == 4 { "Meadow | Ring 5" } else { "The wilds | Beyond the border" }
 }
 
 test "once there's rice, a stroke that ran short goes on when it rests again" {
-  player = at_shrine("Canal")
+  player = holding("Canal")
   player.save(with_sacks(Layout.starter(), 5))
   drag_out(player, 3)
   wait(4s)
@@ -247,53 +243,53 @@ test "once there's rice, a stroke that ran short goes on when it rests again" {
   reign.estate.earn(10)
   player.save(reign)
   wait(2s)
-  expect built(player) == [31, 78]
+  expect player.changed_plots() == [31, 78]
   player.point(out_past(player, 3, radius: 0.91))
   wait(3s)
-  expect built(player) == [31, 78, 185, 431] and player.text("#rice") == "7"
+  expect player.changed_plots() == [31, 78, 185, 431] and player.text("#rice") == "7"
   player.tab.press("ctrl+z")
   wait(1s)
-  expect built(player) == [] and player.text("#rice") == "15"
+  expect player.changed_plots() == [] and player.text("#rice") == "15"
 }
 
 test "a stroke runs on while the carriers walk" {
-  player = at_shrine("Lane")
+  player = holding("Lane")
   player.tab.click("Resume")
   drag_out(player, 4)
   wait(5s)
-  expect built(player) == [4, 14, 38, 94, 222, 516] and player.text("#rice") == "28"
+  expect player.changed_plots() == [4, 14, 38, 94, 222, 516] and player.text("#rice") == "28"
 }
 
 test "Clear that slips and is held near the rim takes only the plot that was pressed" {
-  player = at_shrine("Clear")
-  before = view_of(player)
+  player = holding("Clear")
+  before = player.view()
   (x, y) = player.pixel(player.seen(20))
   player.hover(20)
   player.tab.pointer_down()
   player.tab.point_at(css("#land"), x + 6.0, y)
   player.hover(20)
   wait(3s)
-  expect built(player) == [20] and player.text("#rice") == "31" and view_of(player) == before
+  expect player.changed_plots() == [20] and player.text("#rice") == "31" and player.view() == before
 }
 
 test "Clear doesn't run on, by mouse or finger" {
   set_time_limit(2m)
   pointer = each(Pointer.all)
-  player = at_shrine("Clear", pointer: pointer)
+  player = holding("Clear", pointer: pointer)
   player.load(all_hedges())
-  before = view_of(player)
+  before = player.view()
   drag_out(player, 4, pointer: pointer)
   wait(10s)
   expect player.changes(all_hedges()) == [4, 14, 38]
-  expect player.text("#rice") == "36" and view_of(player) == before
+  expect player.text("#rice") == "36" and player.view() == before
 }
 
 test "a drag with Look or a building doesn't run on" {
-  player = at_shrine(each("Look", "Hamlet"))
+  player = holding(each("Look", "Hamlet"))
   drag_out(player, 4)
-  dragged = view_of(player)
+  dragged = player.view()
   wait(2s)
-  expect view_of(player) == dragged and built(player) == []
+  expect player.view() == dragged and player.changed_plots() == []
 }
 
 type Interruption = arrow | glide | page_down | resize | guide | other_tool
@@ -301,9 +297,7 @@ type Interruption = arrow | glide | page_down | resize | guide | other_tool
 test "whatever ends a stroke ends its slide, and resting again doesn't bring it back" {
   set_time_limit(3m)
   interruption = each(Interruption.all)
-  var player = Player(width: 640, height: 900)
-  player.tab.press("h")
-  player.arrive(0)
+  player = Player.at_shrine(width: 640, height: 900)
   player.tab.click("Lane")
   drag_out(player, 4)
   expect becomes_true(3s, () => player.pieces([94]) == [:lane])
@@ -322,27 +316,27 @@ test "whatever ends a stroke ends its slide, and resting again doesn't bring it 
   wait(1s)
   player.point(out_past(player, 4, radius: 0.85))
   wait(2s)
-  expect built(player) == [4, 14, 38, 94]
+  expect player.changed_plots() == [4, 14, 38, 94]
 }
 
 test "a second finger ends a slide, and takes the stroke back only within half a second" {
   set_time_limit(2m)
   (gap, left) = each((400ms, 0), (1700ms, 4))
-  player = at_shrine("Lane", pointer: :finger)
+  player = holding("Lane", pointer: :finger)
   drag_out(player, 4, pointer: :finger)
   wait(gap)
   player.tab.finger_down(css("#land"), 170.0, 170.0, finger: 2)
-  stopped = view_of(player)
+  stopped = player.view()
   wait(3s)
-  expect built(player).size == left and view_of(player) == stopped
+  expect player.changed_plots().size == left and player.view() == stopped
   player.tab.press("ctrl+z")
-  expect built(player) == []
+  expect player.changed_plots() == []
 }
 
 // The test slides a camera of its own by the clock. The page's may be a frame behind that.
 test "a steered stroke works on just the plots that came under its pointer" {
   set_time_limit(3m)
-  var luck = random.new(each(1..=4)), player = at_shrine("Lane")
+  var luck = random.new(each(1..=4)), player = holding("Lane")
   player.load(Layout.empty())
   player.tab.set_frame_rate(20)
   var angle = 6.3 * luck.float(), crossed = Set<Plot>(), near = Set<Plot>()
@@ -394,9 +388,9 @@ test "a key that leaves the view alone doesn't stop a slide, or cut its step of 
   player.tab.press(each("enter", "tab", "p"))
   wait(4s)
   player.tab.pointer_up()
-  expect built(player) == [4, 14, 38, 94, 222, 516]
+  expect player.changed_plots() == [4, 14, 38, 94, 222, 516]
   player.tab.click("Undo")
-  expect built(player) == []
+  expect player.changed_plots() == []
 }
 
 test "a slide doesn't go on by itself when its tab comes back into sight" {
@@ -405,7 +399,7 @@ test "a slide doesn't go on by itself when its tab comes back into sight" {
   wait(2s)
   player.tab.show()
   wait(3s)
-  expect built(player) == [4, 14, 38, 94]
+  expect player.changed_plots() == [4, 14, 38, 94]
 }
 
 // A slide measures the disk for itself, and has to agree with the events to the pixel.
@@ -414,12 +408,11 @@ test "a stroke runs on wherever the disk lies, and with reduced motion" {
   (width, height, ratio) = each((1023, 701, 1.25), (845, 391, 2.625), (361, 741, 1.5))
   var player = Player(width: width, height: height, pixel_ratio: ratio)
   player.tab.set_reduced_motion(true)
-  player.tab.press("h")
-  player.arrive(0)
+  player.center_on_shrine()
   player.tab.click("Lane")
   drag_out(player, 4)
   wait(2s)
   player.point(out_past(player, 4, radius: 0.85))
   wait(4s)
-  expect built(player) == [4, 14, 38, 94, 222, 516]
+  expect player.changed_plots() == [4, 14, 38, 94, 222, 516]
 }

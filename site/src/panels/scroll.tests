@@ -38,8 +38,7 @@ test "the fourth decree is met from either end of a cord" {
   (from, to) = each((5, 26), (26, 5))
   report = "5 steps | It cuts through the shrine. Going round instead takes 6 steps."
   var player = at_decree(3)
-  player.tab.press("h")
-  player.arrive(0)
+  player.center_on_shrine()
   player.tab.click("Measure")
   player.click(from)
   player.hover(to)
