@@ -28,9 +28,6 @@ class Farmer(Player):
         if drags:
             self.point(0.51, LOWER_RIGHT)
 
-    def undo(self):
-        self.type("z", ctrl=True)
-
     def changes(self):
         pieces = self.pieces()
         return [plot for plot, first in enumerate(self.first_pieces) if pieces[plot] != first]

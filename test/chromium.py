@@ -12,6 +12,7 @@ import threading
 import time
 
 BUTTONS = {"left": 1, "right": 2, "middle": 4}
+MODIFIERS = {None: 0, "ctrl": 2, "meta": 4}
 
 
 class Files(http.server.SimpleHTTPRequestHandler):
@@ -119,10 +120,14 @@ class Player:
     def next_frame(self):
         self.ask("new Promise(done => requestAnimationFrame(() => setTimeout(done)))")
 
-    def type(self, keys, ctrl=False):
+    def type(self, keys, holding=None):
+        modifiers = MODIFIERS[holding]
         for key in keys:
             for kind in ["keyDown", "keyUp"]:
-                self.send("Input.dispatchKeyEvent", type=kind, key=key, modifiers=2 if ctrl else 0)
+                self.send("Input.dispatchKeyEvent", type=kind, key=key, modifiers=modifiers)
+
+    def undo(self):
+        self.type("z", holding="ctrl")
 
     def report_mouse(self, kind, button, **more):
         buttons = sum(BUTTONS[held] for held in self.held)
@@ -146,6 +151,9 @@ class Player:
         self.held.remove(button)
         if is_heard:
             self.report_mouse("mouseReleased", button, clickCount=1)
+
+    def turn_wheel(self, holding=None):
+        self.report_mouse("mouseWheel", "none", deltaX=0, deltaY=100, modifiers=MODIFIERS[holding])
 
     def visit_another_tab(self, meanwhile=lambda: None):
         other = self.browser.send("Target.createTarget", url="about:blank", **self.context)

@@ -88,3 +88,16 @@ test "an Undo or a Redo that the store can't pay for changes nothing, and works 
   player.tab.click(step)
   expect player.layout() == Layout.starter() and player.text("#rice") == "0"
 }
+
+test "a save that's cut short is kept aside, unchanged, once the new game is saved" {
+  var player = Player()
+  player.tab.store(:local, "paddies", `{"estate":`, is_heard: false)
+  player.tab.reload()
+  expect player.tab.is_visible("Your saved game couldn't be read, so this is a new one.")
+  player.tab.press("p")
+  player.center_on_shrine()
+  player.tab.click("Lane")
+  player.click(4)
+  expect player.pieces([4]) == [:lane] and player.text("#rice") == "29"
+  expect player.tab.stored(:local, "paddies.unread") == `{"estate":`
+}

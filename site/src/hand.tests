@@ -459,3 +459,37 @@ test "the tool works again half a second after a click that glided" {
   player.click_at(Point {})
   expect player.changes(all_hedges()).size == cleared
 }
+
+test "Space uses the tool as Enter does, and leaves the land where it is" {
+  player = Player.at_shrine()
+  before = player.view()
+  player.tab.press("4")
+  player.hover(4)
+  player.tab.press("space")
+  wait(1s)
+  expect player.changed_plots() == [4] and player.pieces([4]) == [:lane]
+  expect player.text("#rice") == "29" and player.view() == before
+}
+
+test "laying a piece on its own kind says nothing, costs nothing and is no step of Undo" {
+  player = Player.at_shrine()
+  player.tab.click("Lane")
+  for plot in [4, 4, 20] { player.click(plot) }
+  expect player.tab.count(css(".toast")) == 0 and player.text("#rice") == "29"
+  player.tab.click("Undo")
+  expect player.changed_plots() == [] and player.text("#rice") == "30"
+}
+
+test "a press that the view has ended is idle, but one that a new tool has ended moves the view" {
+  (key, moves_view) = each(("up", false), ("7", true))
+  player = Player.at_shrine()
+  player.tab.click("Lane")
+  player.hover(4)
+  player.tab.pointer_down()
+  player.hover(14)
+  player.tab.press(key)
+  wait(2s)
+  before = player.view()
+  player.hover(0)
+  expect (player.view() != before) == moves_view and player.changed_plots() == [4, 14]
+}

@@ -1,6 +1,7 @@
 import test_tabs { TestColor, css, wait }
 import ./player { Player }
 import ./rules/layout { Layout }
+import ./rules/towns { Town }
 
 with test_tabs
 
@@ -30,4 +31,20 @@ test "a third click starts a new cord, and Escape puts it away" {
   expect player.text("#piece") == "2 steps"
   player.tab.press("escape")
   expect player.text("#piece") == "Lane" and player.tab.attribute("Look", "aria-pressed") == "true"
+}
+
+test "the report says when a cord doesn't dip, and when there's no way round" {
+  var player = Player.at_shrine()
+  player.tab.click("Measure")
+  for plot in [1, 17] { player.click(plot) }
+  expect player.text("#piece, #report")
+    == "2 steps | It comes no nearer to the shrine than its inner end."
+  for town in [Town.alder, :bamboo] {
+    player.tab.click("Glide to {town.label}")
+    player.arrive(town.gate)
+    player.click(town.gate)
+  }
+
+  expect player.text("#piece, #report")
+    == "10 steps | It cuts in to ring 2. To go round instead, you'd have to leave your land."
 }

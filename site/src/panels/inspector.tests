@@ -52,3 +52,27 @@ test "a market's road is reported and dotted, just while the market is outlined"
   player.hover(126)
   expect not player.sees_between(6, 10, "#7a2f5f")
 }
+
+test "a village shares an odd harvest as evenly as it can" {
+  player = Player.at_shrine()
+  player.tab.click("Paddy")
+  player.click(4)
+  expect player.text("#rice, #rate") == "27 | +43"
+  for (hamlet, load) in [(6, 3), (10, 2)] {
+    player.hover(hamlet)
+    expect player.text("#report")
+      == "Its village of 2 hamlets works 5 paddies, "
+        + "and this carrier takes {load} sacks. The nearest granary is 3 steps away."
+  }
+}
+
+test "a hamlet with no road still takes the paddies that it's nearest to" {
+  player = Player.at_shrine()
+  player.tab.click("Hamlet")
+  player.click(9)
+  expect player.text("#rice, #rate") == "18 | +17"
+  player.hover(8)
+  expect player.tab.has_text(css("#report"), "It gives 1 sack a trip.")
+  player.tab.click("Undo")
+  expect player.text("#rice, #rate") == "30 | +34"
+}
