@@ -1,7 +1,6 @@
 // The disk. The landscape is on one canvas, and what moves is on another above it.
 import browser
 import ./bustle
-import ./draw/brush { Lens }
 import ./draw/easel { Easel }
 import ./draw/festival
 import ./draw/landscape
@@ -13,6 +12,7 @@ import ./game
 import ./hand
 import ./measuring
 import ./plane/disk { Isometry }
+import ./plane/lens { Lens }
 import ./rules/layout { Layout }
 import ./rules/towns
 import ./viewpoint

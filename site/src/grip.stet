@@ -1,9 +1,9 @@
 // A tool that's held down on the land. It works only while the view stays as it was at the press,
 // since any move of the view slides plots under the pointer that the player never aimed at. The
 // one exception is the slide that it makes itself, for a tool that lays and is held near the rim.
-import ./draw/brush { Lens }
 import ./plane/camera { Camera }
 import ./plane/disk { Point }
+import ./plane/lens { Lens }
 import ./plane/placing { step_length }
 import ./plane/sight
 import ./rules/land { Plot }

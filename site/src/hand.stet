@@ -3,11 +3,11 @@ import page
 import extra/gestures { Motion }
 import widgets/toasts
 import ./buttons { Buttons }
-import ./draw/brush { Lens }
 import ./game
 import ./grip { Grip, Vantage }
 import ./measuring
 import ./plane/disk { Point }
+import ./plane/lens { Lens }
 import ./plane/sight
 import ./rim { Hold }
 import ./rules/estate { Refusal }

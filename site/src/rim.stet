@@ -1,7 +1,7 @@
 // When a stroke that's held near the rim sets the land sliding, and how far. Times are in
 // milliseconds.
-import ./draw/brush { Lens }
 import ./plane/disk { Point }
+import ./plane/lens { Lens }
 
 // The band is the outer fifth of the disk's radius.
 const band_radius = 0.8

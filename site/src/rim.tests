@@ -1,20 +1,20 @@
-const lens = Lens { radius: 400.0 }
+const screen = Lens { radius: 400.0 }
 
 // The pointer has come to nine tenths of the radius at 1000, and then makes these moves. Each is
 // some pixels aside from there, and a time.
 fn after_moves(moves: [(F64, F64)]) -> Hold {
-  var hold = follow(none, lens, Point { x: 0.9 }, 1000.0)
+  var hold = follow(none, screen, Point { x: 0.9 }, 1000.0)
   for (aside, time) in moves {
-    hold = follow(hold, lens, Point { x: 0.9, y: aside / 400.0 }, time)
+    hold = follow(hold, screen, Point { x: 0.9, y: aside / 400.0 }, time)
   }
 
   hold else panic("the pointer left the band")
 }
 
 test "the band is the outer fifth of the radius" {
-  expect follow(none, lens, Point { y: -0.79 }, 0.0) is none
-  expect follow(none, lens, Point { y: -0.81 }, 0.0) is not none
-  expect follow(after_moves([]), lens, Point { x: 0.79 }, 1100.0) is none
+  expect follow(none, screen, Point { y: -0.79 }, 0.0) is none
+  expect follow(none, screen, Point { y: -0.81 }, 0.0) is not none
+  expect follow(after_moves([]), screen, Point { x: 0.79 }, 1100.0) is none
 }
 
 test "the land slides after half a second's rest, at a step a second" {
@@ -36,7 +36,7 @@ test "a pointer that creeps along isn't resting, however small each move is" {
 test "steering doesn't hold up a slide" {
   var hold = after_moves([])
   _ = hold.advance(1750.0)
-  var steered = follow(hold, lens, Point { y: 0.85 }, 1800.0) else panic("that's in the band")
+  var steered = follow(hold, screen, Point { y: 0.85 }, 1800.0) else panic("that's in the band")
   expect steered.seen == Point { y: 0.85 } and steered.advance(2000.0) == 0.25
 }
 

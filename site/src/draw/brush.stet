@@ -2,22 +2,9 @@
 import browser
 import math { tau }
 import ../plane/disk { Isometry, Point }
+import ../plane/lens { Lens }
 import ../plane/placing { on_tile }
 import ../plane/tiling { Side }
-
-// Maps the disk to a square canvas, in CSS pixels.
-pub data Lens { radius: F64 }
-
-pub fn Lens.to_pixel(self, seen: Point) -> Point {
-  Point { x: (1.0 + seen.x) * @radius, y: (1.0 - seen.y) * @radius }
-}
-
-pub fn Lens.to_disk(self, x: F64, y: F64) -> Point {
-  Point { x: x / @radius - 1.0, y: 1.0 - y / @radius }
-}
-
-// About how many pixels wide a tile is at this point.
-pub fn Lens.tile_width(self, seen: Point) -> F64 { 0.52 * @radius * seen.magnification() }
 
 // An outline on the middle tile. Small tiles use `rough`, which has fewer points.
 pub type Shape { fine: List<Point>, rough: List<Point> }

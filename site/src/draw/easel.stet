@@ -2,10 +2,11 @@
 import browser
 import ../plane/camera { Camera }
 import ../plane/disk { Point }
+import ../plane/lens { Lens }
 import ../plane/placing { Placed }
 import ../plane/sight
 import ../rules/land { Plot }
-import ./brush { Brush, Lens }
+import ./brush { Brush }
 import ./sprites { Sprites }
 
 pub data Easel { pen: CanvasRenderingContext2D, lens: Lens, camera: Camera, sprites: Sprites }

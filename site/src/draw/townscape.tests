@@ -1,7 +1,7 @@
 import test_tabs { css, wait }
+import ../plane/lens { Lens }
 import ../player { Player }
 import ../rules/samples { game_on, two_markets, with_town }
-import ./brush { Lens }
 
 with test_tabs
 
