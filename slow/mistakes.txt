@@ -51,7 +51,7 @@ hand.stet caught by prove
 + press.clicked(press.vantage else vantage_of(event))
 
 a stroke goes on after the view has moved
-grip.stet caught by prove
+aim.stet caught by prove
 - if now != @vantage {
 + if now.lens != @vantage?.lens {
 
@@ -82,8 +82,8 @@ hand.stet caught by fingers.tests
 
 dragging with Hamlet lays hamlets
 hand.stet caught by hand.tests
-- @grip is not none and @tool.paints()
-+ @grip is not none
+- @aimed is not none and @tool.paints()
++ @aimed is not none
 
 a task writes over the save
 game.stet caught by check
@@ -110,7 +110,7 @@ hand.stet caught by hand.tests
 - in reverse 0..pixels
 + in reverse 0..1
 
-a grip isn't told that the page has scrolled
+an aim isn't told that the page has scrolled
 hand.stet caught by hand.tests
 - (event.client_y - event.y).round()
 + 0.0
@@ -143,7 +143,7 @@ hand.stet caught by prove
 + held.slide(held.vantage else present_vantage(),
 
 a slide runs into the wilds
-grip.stet caught by prove
+aim.stet caught by prove
 - if sight.plot_at(camera, seen) is none
 + if sight.plot_at(now.camera, seen) is none
 
@@ -172,7 +172,7 @@ tools.stet caught by prove
 - { @piece is not none }
 + { @piece is not none or self == :clear }
 
-a grip outlives the left button while the right is down
+an aim outlives the left button while the right is down
 hand.stet caught by prove
 - if down != :left_down and event.id
 + if down == :all_up and event.id

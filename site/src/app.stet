@@ -1,6 +1,7 @@
 import widgets/dialog
 import widgets/toasts
 import widgets/tooltips
+import ./aim { Aim, Vantage }
 import ./board { Board }
 import ./bustle
 import ./buttons
@@ -9,7 +10,6 @@ import ./clock
 import ./commands
 import ./fingers
 import ./game
-import ./grip { Grip, Vantage }
 import ./hand
 import ./panels/corners { Corners }
 import ./panels/drift { Drift }
@@ -22,7 +22,7 @@ import ./panels/toolbar { Toolbar }
 import ./panels/towns { Towns }
 import ./panels/waiting { Waiting }
 import ./plane/camera { Camera }
-import ./rim { Hold }
+import ./rim { RunOn }
 import ./rules/carriers { Delivery, Traffic }
 import ./rules/decrees { Decree }
 import ./rules/estate { Estate }
@@ -56,7 +56,7 @@ claim never uses Estate.restore except [game.undo_stroke, game.redo_stroke, game
 claim before game.return_to_bookmark() { fingers.may_be_joined returned true }
 claim before game.start_over() { dialog.confirm returned true }
 
-// A tool works only on a plot that was aimed at: the outlined one for Enter, or one from a grip.
+// A tool works only on a plot that was aimed at: the outlined one for Enter, or one from an aim.
 claim before Estate.lay(_, plot, _) { was_aimed_at(plot) }
 claim before Estate.clear(_, plot) { was_aimed_at(plot) }
 
@@ -65,23 +65,23 @@ claim before Estate.clear(_, plot) {
   hand.outlined_plot returned some(plot) or was_in_view_of_press(plot)
 }
 
-// A grip gives plots only in the view of its press, so it has to be told the truth about the view.
-claim never uses Grip.new except [hand.press]
-claim before Grip.clicked(_, now) { is_present_view(now) }
-claim before Grip.drag_to(_, now, _) { is_present_view(now) }
-claim before Grip.slide(_, now, _, _) { is_present_view(now) }
+// An aim gives plots only in the view of its press, so it has to be told the truth about the view.
+claim never uses Aim.new except [hand.press]
+claim before Aim.clicked(_, now) { is_present_view(now) }
+claim before Aim.drag_to(_, now, _) { is_present_view(now) }
+claim before Aim.slide(_, now, _, _) { is_present_view(now) }
 
 // A stroke is taken only to a plot that was looked up at a point of the disk.
-claim before Grip.drag_to(_, _, target) { hand.target_at returned target }
+claim before Aim.drag_to(_, _, target) { hand.target_at returned target }
 
 // Only a slide, or a move with the left button down, takes a stroke any farther.
-claim before Grip.drag_to(_, _, _) {
-  buttons.during returned :left_down or Hold.advance returned some(_)
+claim before Aim.drag_to(_, _, _) {
+  buttons.during returned :left_down or RunOn.advance returned some(_)
 }
 
-// The land slides only as a grip has worked out, and only when a hold says that it's time.
+// The land slides only as an aim has worked out, and only when a run-on says that it's time.
 claim before viewpoint.slide_to(slid) { was_slid(slid) }
-claim before Grip.slide(_, _, _, _) { Hold.advance returned some(_) }
+claim before Aim.slide(_, _, _, _) { RunOn.advance returned some(_) }
 
 // Rice comes only from a decree's reward, or from what a beat has just delivered.
 claim never uses Estate.earn except [Reign.receive, Reign.take_reward]
@@ -106,14 +106,14 @@ spec fn were_delivered(deliveries: [Delivery]) -> Bool {
 
 spec fn was_aimed_at(plot: Plot) -> Bool {
   hand.outlined_plot returned some(plot)
-    or Grip.clicked returned some(plot)
-    or any Grip.drag_to(_, _, _) returned plots { plots.has(plot) }
+    or Aim.clicked returned some(plot)
+    or any Aim.drag_to(_, _, _) returned plots { plots.has(plot) }
 }
 
 spec fn was_in_view_of_press(plot: Plot) -> Bool {
-  (any Grip.clicked(held, now) returned clicked { clicked == plot and now == held.pressed_in })
-    or (any Grip.drag_to(held, now, _) returned plots {
-      plots.has(plot) and now == held.pressed_in
+  (any Aim.clicked(aim, now) returned clicked { clicked == plot and now == aim.pressed_in })
+    or (any Aim.drag_to(aim, now, _) returned plots {
+      plots.has(plot) and now == aim.pressed_in
     })
 }
 
@@ -123,7 +123,7 @@ spec fn is_present_view(now: Vantage) -> Bool {
 }
 
 spec fn was_slid(camera: Camera) -> Bool {
-  any Grip.slide(_, _, _, _) returned slid { identical(slid, some(camera)) }
+  any Aim.slide(_, _, _, _) returned slid { identical(slid, some(camera)) }
 }
 
 view Page() {

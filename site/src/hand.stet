@@ -2,14 +2,14 @@
 import page
 import extra/gestures { Motion }
 import widgets/toasts
+import ./aim { Aim, Vantage }
 import ./buttons { Buttons }
 import ./game
-import ./grip { Grip, Vantage }
 import ./measuring
 import ./plane/disk { Point }
 import ./plane/lens { Lens }
 import ./plane/sight
-import ./rim { Hold }
+import ./rim { RunOn }
 import ./rules/estate { Refusal }
 import ./rules/land { Plot }
 import ./tools { Tool }
@@ -27,13 +27,13 @@ const stride = 0.01
 pub var tool = Tool.look
 
 var pointers = gestures.Pointers.new()
-var grip: Grip? = none
+var aimed: Aim? = none
 
-// The id of the pointer that last pressed the disk, and so has any grip.
+// The id of the pointer that last pressed the disk, and so has any aim.
 var presser = 0
 
 // The stroke's pointer, while it's resting near the rim or sliding the land.
-var hold: Hold? = none
+var run_on: RunOn? = none
 
 // When the latest click that glided was let go.
 var glided_at: F64? = none
@@ -61,7 +61,7 @@ pub fn choose(chosen: Tool) {
 }
 
 // The press that's under way, if there is one, does nothing more with the tool.
-pub fn let_go() { @grip = none }
+pub fn let_go() { @aimed = none }
 
 fn lens_of(event: PointerEvent) -> Lens { Lens { radius: event.width / 2.0 } }
 fn seen_at(event: PointerEvent) -> Point { lens_of(event).to_disk(event.x, event.y) }
@@ -82,7 +82,7 @@ fn present_vantage() -> Vantage {
   Vantage { camera: viewpoint.camera, lens: Lens { radius: box.width / 2.0 }, top_left }
 }
 
-fn is_near_rim(lens: Lens, seen: Point) -> Bool { lens.tile_width(seen) < least_target }
+fn is_too_small(lens: Lens, seen: Point) -> Bool { lens.tile_width(seen) < least_target }
 
 fn note_glide(event: PointerEvent) { @glided_at = event.time_stamp }
 
@@ -94,7 +94,7 @@ fn follows_glide(event: PointerEvent) -> Bool {
 fn target_at(lens: Lens, seen: Point) -> Plot? {
   claim result is none or result == sight.plot_at(viewpoint.camera, seen)
 
-  if is_near_rim(lens, seen) { none } else { sight.plot_at(viewpoint.camera, seen) }
+  if is_too_small(lens, seen) { none } else { sight.plot_at(viewpoint.camera, seen) }
 }
 
 // Where the pointer passed, in turn. A quick move is retraced a pixel at a time, since the fewest
@@ -114,24 +114,24 @@ fn track_of(motion: Motion, lens: Lens) -> List<Point> {
 pub fn press(event: PointerEvent) {
   claim never uses Storage
 
-  // Look, the other buttons and a second finger are for moving the view, and never take a grip.
-  claim if @tool == :look or event.button != 0 or @pointers.count() > 1 { @grip is none }
+  // Look, the other buttons and a second finger are for moving the view, and never take an aim.
+  claim if @tool == :look or event.button != 0 or @pointers.count() > 1 { @aimed is none }
 
   // Nor do the clicks of someone who's traveling, whatever has slid under the pointer.
-  claim if is_near_rim(lens_of(event), seen_at(event)) or follows_glide(event) { @grip is none }
+  claim if is_too_small(lens_of(event), seen_at(event)) or follows_glide(event) { @aimed is none }
 
   // A press slides nothing until it has been dragged.
-  claim @hold is none
+  claim @run_on is none
 
   @pointers.press(event)
   @presser = event.id
-  @grip = none
-  @hold = none
+  @aimed = none
+  @run_on = none
   if @pointers.count() > 1 or event.button != 0 or @tool == :look { return }
   if follows_glide(event) { return }
   pressed = target_at(lens_of(event), seen_at(event)) else return
   viewpoint.stop_gliding()
-  @grip = Grip(@tool, vantage_of(event), pressed)
+  @aimed = Aim(@tool, vantage_of(event), pressed)
   @has_complained = false
   game.begin_stroke()
 }
@@ -145,7 +145,7 @@ pub fn move(event: PointerEvent) {
   down = buttons.during(event.handle)
   note_buttons(event, down)
   motion = @pointers.move(event) else return
-  if down == :left_down and @grip is not none and @tool.paints() {
+  if down == :left_down and @aimed is not none and @tool.paints() {
     follow_pointer(event, motion)
   } else {
     pan(motion, lens_of(event))
@@ -155,7 +155,7 @@ pub fn move(event: PointerEvent) {
 pub fn lift(event: PointerEvent) {
   claim never uses outlined_plot
 
-  held = @grip.take()
+  held = @aimed.take()
   if not @pointers.lift(event) { return }
   if event.button == 0 and held is some(press) {
     if press.clicked(vantage_of(event)) is some(target) { use_once(press.tool, target) }
@@ -168,7 +168,7 @@ pub fn lift(event: PointerEvent) {
 pub fn cancel(event: PointerEvent) {
   claim never uses Storage
 
-  @grip = none
+  @aimed = none
   @pointers.cancel(event)
 }
 
@@ -182,9 +182,9 @@ pub fn move_off(event: PointerEvent) {
 
 // No lift comes while another button is down, or for one that's let go in another tab.
 fn note_buttons(event: PointerEvent, down: Buttons) {
-  // A grip doesn't outlive its button, and a mouse that passes by leaves a finger's alone.
-  claim if event.id == @presser and down != :left_down { @grip is none }
-  claim if event.id != @presser { identical(@grip, old @grip) }
+  // An aim doesn't outlive its button, and a mouse that passes by leaves a finger's alone.
+  claim if event.id == @presser and down != :left_down { @aimed is none }
+  claim if event.id != @presser { identical(@aimed, old @aimed) }
 
   if down == :all_up { @pointers.cancel(event) }
   if down != :left_down and event.id == @presser { let_go() }
@@ -223,69 +223,69 @@ fn pan(motion: Motion, lens: Lens) {
 fn follow_pointer(event: PointerEvent, motion: Motion) {
   now = vantage_of(event)
   for at, seen in track_of(motion, now.lens) {
-    if not rim.is_in_band(seen) { @hold = none }
+    if not rim.is_in_band(seen) { @run_on = none }
     if at == 0 or is_on_new_target(now.lens, seen) { extend_stroke(now, seen) }
   }
 
-  @hold = rim.follow(@hold, now.lens, seen_at(event), event.time_stamp)
+  @run_on = rim.follow(@run_on, now.lens, seen_at(event), event.time_stamp)
 }
 
 fn is_on_new_target(lens: Lens, seen: Point) -> Bool {
-  @grip is some(held) and held.last != target_at(lens, seen)
+  @aimed is some(held) and held.last != target_at(lens, seen)
 }
 
 // Takes the stroke to what's under the pointer. A slide stops at what can't be worked or paid for.
 fn extend_stroke(now: Vantage, seen: Point) {
-  var held = copy @grip else return
+  var held = copy @aimed else return
   target = target_at(now.lens, seen)
-  if target is none { @hold = none }
+  if target is none { @run_on = none }
   for along in held.drag_to(now, target) {
     if use_on(held.tool, along) is some(:too_poor(cost)) {
       if not @has_complained { complain(:too_poor(cost)) }
       @has_complained = true
-      @hold = none
+      @run_on = none
     }
   }
 
-  @grip = held
+  @aimed = held
 }
 
 task run_on_at_the_rim {
-  run while @grip is not none and @hold is not none
+  run while @aimed is not none and @run_on is not none
 
-  loop { run_on(await Window.next_frame()) }
+  loop { slide_for_frame(await Window.next_frame()) }
 }
 
 // A button that's let go in another tab or window may never be reported.
 task stop_when_left {
   loop {
     await Window.wait_for(["blur", "visibilitychange"])
-    if edit @grip is some(held) { held.end() }
+    if edit @aimed is some(held) { held.lose() }
   }
 }
 
-fn run_on(time: F64) {
+fn slide_for_frame(time: F64) {
   claim never uses outlined_plot
   claim never uses game.begin_stroke
 
-  var pointer = copy @hold else return
+  var pointer = copy @run_on else return
   is_starting = not pointer.is_sliding()
   distance = pointer.advance(time) else return
-  @hold = pointer
+  @run_on = pointer
 
   // The plot that it has rested on may be one that it can't get past.
   if is_starting { extend_stroke(present_vantage(), pointer.seen) }
   strides = (distance / stride).ceil().to_int_clamped(low: 1)
   for _ in 0..strides {
-    if @hold is not none { slide(pointer.seen, distance / F64(strides)) }
+    if @run_on is not none { slide(pointer.seen, distance / F64(strides)) }
   }
 }
 
 fn slide(seen: Point, distance: F64) {
-  var held = copy @grip else return
+  var held = copy @aimed else return
   slid = held.slide(present_vantage(), seen, distance)
-  @grip = held
-  if slid is some(camera) { viewpoint.slide_to(camera) } else { @hold = none }
+  @aimed = held
+  if slid is some(camera) { viewpoint.slide_to(camera) } else { @run_on = none }
   now = present_vantage()
   if is_on_new_target(now.lens, seen) { extend_stroke(now, seen) }
 }
@@ -305,7 +305,7 @@ fn outlined_plot() -> Plot? {
 
 fn use_once(used: Tool, target: Plot) {
   // Enter doesn't cut a stroke that's under way into two steps of Undo.
-  if not (@grip is some(held) and held.vantage == present_vantage()) { game.begin_stroke() }
+  if not (@aimed is some(held) and held.vantage == present_vantage()) { game.begin_stroke() }
   if use_on(used, target) is some(refusal) { complain(refusal) }
 }
 

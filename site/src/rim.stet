@@ -17,40 +17,40 @@ const longest_frame = 500.0
 
 type Phase = resting(spot: Point, since: F64) | sliding(until: F64)
 
-// A stroke's pointer, while it's in the band.
-pub type Hold { pub readonly seen: Point, phase: Phase }
+// A stroke's pointer while it's in the band, where it rests and then slides the land.
+pub type RunOn { pub readonly seen: Point, phase: Phase }
 
 pub fn is_in_band(seen: Point) -> Bool { seen.length() >= band_radius }
 
-// The hold once the pointer has moved to a point of the disk.
-pub fn follow(hold: Hold?, lens: Lens, seen: Point, now: F64) -> Hold? {
+// The run-on once the pointer has moved to a point of the disk.
+pub fn follow(run_on: RunOn?, lens: Lens, seen: Point, now: F64) -> RunOn? {
   claim (result is none) == not is_in_band(seen)
 
   // A move steers a slide, and never starts one.
   claim if result is some(after) {
-    identical(after.seen, seen) and after.is_sliding() == (hold?.is_sliding() else false)
+    identical(after.seen, seen) and after.is_sliding() == (run_on?.is_sliding() else false)
   }
 
   // A rest is counted from this move, unless it's one that was already going on.
   claim if result?.phase is some(:resting(_, since)) {
-    identical(since, now) or identical(result?.phase, hold?.phase)
+    identical(since, now) or identical(result?.phase, run_on?.phase)
   }
 
   if not is_in_band(seen) { return none }
-  phase: Phase = match hold?.phase {
+  phase: Phase = match run_on?.phase {
     some(:sliding(until)) => :sliding(until)
     some(:resting(spot, since)) if (seen - spot).length() * lens.radius <= tremble =>
       :resting(spot, since)
     else => :resting(seen, now)
   }
 
-  Hold { seen, phase }
+  RunOn { seen, phase }
 }
 
-pub fn Hold.is_sliding(self) -> Bool { @phase is :sliding(_) }
+pub fn RunOn.is_sliding(self) -> Bool { @phase is :sliding(_) }
 
 // The steps that the land is due to slide in the frame at this time.
-pub fn Hold.advance(edit self, now: F64) -> F64? {
+pub fn RunOn.advance(edit self, now: F64) -> F64? {
   claim if old @phase is :resting(_, since) { @is_sliding() == (now > since + 500.0) }
   claim if result is not none { @is_sliding() }
   claim identical(@seen, old @seen)

@@ -1,6 +1,6 @@
-// A tool that's held down on the land. It works only while the view stays as it was at the press,
-// since any move of the view slides plots under the pointer that the player never aimed at. The
-// one exception is the slide that it makes itself, for a tool that lays and is held near the rim.
+// What a press of a tool may work on. The aim holds only while the view stays as it was at the
+// press, since any move of the view slides plots under the pointer that the player never aimed at.
+// The one exception is the slide that it makes itself, for a tool that lays.
 import ./plane/camera { Camera }
 import ./plane/disk { Point }
 import ./plane/lens { Lens }
@@ -13,32 +13,32 @@ import ./tools { Tool }
 // All that decides which plot is at which pixel of the window.
 pub data Vantage { camera: Camera, lens: Lens, top_left: Point }
 
-pub type Grip {
+pub type Aim {
   pub readonly tool: Tool,
   pub readonly pressed_in: Vantage,
-  pub readonly vantage: Vantage?,  // This is none once the press has ended, as when the view moves.
+  pub readonly vantage: Vantage?,  // This is none once the aim is lost, as when the view moves.
   pub readonly pressed: Plot,
   pub readonly last: Plot?,  // Where the pointer was, or none while it's off the workable land.
 }
   // Only a tool that lays ever works in another view than that of its press.
   claim @tool.lays() or @vantage is none or identical(@vantage, some(@pressed_in))
 
-pub fn Grip.new(tool: Tool, take vantage: Vantage, pressed: Plot) -> Grip {
+pub fn Aim.new(tool: Tool, take vantage: Vantage, pressed: Plot) -> Aim {
   claim identical(result.pressed_in, vantage) and identical(result.vantage, some(vantage))
   claim result.tool == tool and result.pressed == pressed and result.last == pressed
 
-  Grip { tool, pressed_in: vantage, vantage, pressed, last: pressed }
+  Aim { tool, pressed_in: vantage, vantage, pressed, last: pressed }
 }
 
 // The plot to work on if the pointer is let go without having been dragged.
-pub fn Grip.clicked(self, now: Vantage) -> Plot? {
+pub fn Aim.clicked(self, now: Vantage) -> Plot? {
   claim result == if now == @vantage { some(@pressed) } else { none }
 
   if now == @vantage { @pressed } else { none }
 }
 
 // The plots to work on when the pointer is dragged to `target`.
-pub fn Grip.drag_to(edit self, now: Vantage, target: Plot?) -> List<Plot> {
+pub fn Aim.drag_to(edit self, now: Vantage, target: Plot?) -> List<Plot> {
   // A stroke ends for good when the view moves, even if that's put back.
   claim if now == old @vantage {
     identical(@vantage, old @vantage)
@@ -58,8 +58,8 @@ pub fn Grip.drag_to(edit self, now: Vantage, target: Plot?) -> List<Plot> {
 }
 
 // The camera once the land has slid some steps from the pointer toward the middle, or none if it
-// can't. The grip then holds only in that view.
-pub fn Grip.slide(edit self, now: Vantage, seen: Point, distance: F64) -> Camera? {
+// can't. The aim then holds only in that view.
+pub fn Aim.slide(edit self, now: Vantage, seen: Point, distance: F64) -> Camera? {
   // A slide never revives a stroke that another move of the view has ended.
   claim if now != old @vantage { result is none and @vantage is none }
   claim if now == old @vantage and result is none { identical(self, old self) }
@@ -79,20 +79,20 @@ pub fn Grip.slide(edit self, now: Vantage, seen: Point, distance: F64) -> Camera
   camera
 }
 
-// The press does nothing more, though its button may still be down.
-pub fn Grip.end(edit self) {
+// It gives no more plots, though its button may still be down.
+pub fn Aim.lose(edit self) {
   claim @vantage is none and is_same_press(self, old self)
 
   @vantage = none
 }
 
-spec fn is_same_press(one: Grip, other: Grip) -> Bool {
+spec fn is_same_press(one: Aim, other: Aim) -> Bool {
   one.tool == other.tool
     and one.pressed == other.pressed
     and identical(one.pressed_in, other.pressed_in)
 }
 
-fn Grip.still_holds(edit self, now: Vantage) -> Bool {
+fn Aim.still_holds(edit self, now: Vantage) -> Bool {
   if now != @vantage { @vantage = none }
   @vantage is not none
 }
