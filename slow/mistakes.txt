@@ -1,5 +1,5 @@
 # Each mistake has a title, its file in site/src with what should catch it, the right code and the
-# wrong code.
+# wrong code. After those come any imports that the wrong code needs.
 
 # What got past the tests while the game was being built.
 
@@ -56,9 +56,10 @@ aim.stet caught by prove
 + if now.lens != @vantage?.lens {
 
 scrolling uses the tool
-hand.stet caught by check
+roaming.stet caught by check
 - motion = gestures.wheel(event)
-+ use_on_outlined(); motion = gestures.wheel(event)
++ hand.use_on_outlined(); motion = gestures.wheel(event)
+import ./hand
 
 a key that glides uses the tool
 commands.stet caught by check
@@ -101,29 +102,29 @@ panels/guide.stet caught by prove
 + if @is_open and not await dialog.confirm(
 
 a click that glides isn't remembered
-hand.stet caught by hand.tests
+roaming.stet caught by hand.tests
 - @glided_at = event.time_stamp
 + @glided_at = none
 
 a quick stroke jumps to its end
-hand.stet caught by hand.tests
+pointing.stet caught by hand.tests
 - in reverse 0..pixels
 + in reverse 0..1
 
 an aim isn't told that the page has scrolled
-hand.stet caught by hand.tests
+pointing.stet caught by hand.tests
 - (event.client_y - event.y).round()
 + 0.0
 
 Enter works on the middle plot, though another is outlined
-hand.stet caught by hand.tests
+outline.stet caught by hand.tests
 - (@hovered_tile else viewpoint.destination()).stance
 + viewpoint.destination().stance
 
 a finger that has lifted still counts
 app.stet caught by fingers.tests
 - on.pointerup={fingers.lift(event)}
-+ on.pointerleave={hand.leave()}
++ on.pointerleave={outline.follow_middle()}
 
 taking a stroke back loses Redo
 game.stet caught by fingers.tests
@@ -293,7 +294,7 @@ game.stet caught by hand.tests
 two uses of Enter are undone together
 hand.stet caught by hand.tests
 - some(target) => use_once(@tool, target)
-+ some(target) => if use_on(@tool, target) is some(refusal) { complain(refusal) }
++ some(target) => if work.use_on(@tool, target) is some(refusal) { work.complain(@tool, refusal) }
 
 a stroke doesn't say that the rice has run out
 hand.stet caught by hand.tests

@@ -16,21 +16,21 @@ def read_mistakes():
     for block in (project / "slow/mistakes.txt").read_text().strip().split("\n\n"):
         lines = [line for line in block.splitlines() if not line.startswith("#")]
         if lines:
-            title, place, right, wrong = lines
+            title, place, right, wrong, *imports = lines
             file, catcher = place.split(" caught by ")
-            yield title, file, catcher, right[2:], wrong[2:]
+            yield title, file, catcher, right[2:], wrong[2:], imports
 
 
 def stet(copy, *arguments):
     return subprocess.run(["stet", *arguments], cwd=copy, capture_output=True, text=True)
 
 
-def outcome(copy, file, catcher, right, wrong):
+def outcome(copy, file, catcher, right, wrong, imports):
     source = copy / "site/src" / file
     original = source.read_text()
     if original.count(right) != 1:
         return "STALE"
-    source.write_text(original.replace(right, wrong))
+    source.write_text("\n".join([*imports, original.replace(right, wrong)]))
     try:
         checked = stet(copy, "check")
         if checked.returncode != 0:

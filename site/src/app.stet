@@ -11,6 +11,7 @@ import ./commands
 import ./fingers
 import ./game
 import ./hand
+import ./outline
 import ./panels/corners { Corners }
 import ./panels/drift { Drift }
 import ./panels/guide { Guide }
@@ -22,6 +23,7 @@ import ./panels/toolbar { Toolbar }
 import ./panels/towns { Towns }
 import ./panels/waiting { Waiting }
 import ./plane/camera { Camera }
+import ./pointing
 import ./rim { RunOn }
 import ./rules/carriers { Delivery, Traffic }
 import ./rules/decrees { Decree }
@@ -31,6 +33,7 @@ import ./rules/layout { Layout }
 import ./rules/ledger { Ledger }
 import ./rules/reign { Reign }
 import ./viewpoint
+import ./work
 
 // The claims here cover every handler and task of the page, including any that's added later.
 
@@ -51,7 +54,7 @@ claim never uses Storage.set except [
   clock.keep_traffic,
 ]
 
-claim never uses Layout.put except [hand.use_on, Layout.starter]
+claim never uses Layout.put except [work.use_on, Layout.starter]
 claim never uses Estate.restore except [game.undo_stroke, game.redo_stroke, game.return_to_bookmark]
 claim before game.return_to_bookmark() { fingers.may_be_joined returned true }
 claim before game.start_over() { dialog.confirm returned true }
@@ -62,7 +65,7 @@ claim before Estate.clear(_, plot) { was_aimed_at(plot) }
 
 // A press clears nothing once the view has moved, whatever moved it.
 claim before Estate.clear(_, plot) {
-  hand.outlined_plot returned some(plot) or was_in_view_of_press(plot)
+  outline.settled_plot returned some(plot) or was_in_view_of_press(plot)
 }
 
 // An aim gives plots only in the view of its press, so it has to be told the truth about the view.
@@ -72,7 +75,7 @@ claim before Aim.drag_to(_, now, _) { is_present_view(now) }
 claim before Aim.slide(_, now, _, _) { is_present_view(now) }
 
 // A stroke is taken only to a plot that was looked up at a point of the disk.
-claim before Aim.drag_to(_, _, target) { hand.target_at returned target }
+claim before Aim.drag_to(_, _, target) { pointing.target_at returned target }
 
 // Only a slide, or a move with the left button down, takes a stroke any farther.
 claim before Aim.drag_to(_, _, _) {
@@ -105,7 +108,7 @@ spec fn were_delivered(deliveries: [Delivery]) -> Bool {
 }
 
 spec fn was_aimed_at(plot: Plot) -> Bool {
-  hand.outlined_plot returned some(plot)
+  outline.settled_plot returned some(plot)
     or Aim.clicked returned some(plot)
     or any Aim.drag_to(_, _, _) returned plots { plots.has(plot) }
 }
@@ -118,8 +121,8 @@ spec fn was_in_view_of_press(plot: Plot) -> Bool {
 }
 
 spec fn is_present_view(now: Vantage) -> Bool {
-  (any hand.vantage_of(_) returned seen { identical(seen, now) })
-    or (any hand.present_vantage() returned seen { identical(seen, now) })
+  (any pointing.vantage_of(_) returned seen { identical(seen, now) })
+    or (any pointing.present_vantage() returned seen { identical(seen, now) })
 }
 
 spec fn was_slid(camera: Camera) -> Bool {

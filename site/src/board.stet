@@ -11,8 +11,10 @@ import ./draw/townscape
 import ./game
 import ./hand
 import ./measuring
+import ./outline
 import ./plane/disk { Isometry }
 import ./plane/lens { Lens }
+import ./roaming
 import ./rules/layout { Layout }
 import ./rules/towns
 import ./viewpoint
@@ -60,12 +62,12 @@ fn paint_life(easel: Easel) {
     festival.paint(easel, game.trade, time)
   }
 
-  marks.outline(easel, hand.tile)
-  if hand.plot is some(plot) and game.layout.at(plot) == :hamlet {
+  marks.outline(easel, outline.tile)
+  if outline.plot is some(plot) and game.layout.at(plot) == :hamlet {
     marks.route(easel, game.survey, plot)
   }
 
-  if hand.plot is some(plot) and towns.behind_gate(plot) is some(town) {
+  if outline.plot is some(plot) and towns.behind_gate(plot) is some(town) {
     marks.trade_road(easel, game.trade, town)
   }
 
@@ -97,7 +99,7 @@ pub view Board() {
     on.pointerup={hand.lift(event)}
     on.pointercancel={hand.cancel(event)}
     on.pointerleave={hand.move_off(event)}
-    on.wheel={hand.scroll(event)}
+    on.wheel={roaming.scroll(event)}
     on.contextmenu={event.prevent_default()}
   >
     <canvas

@@ -3,6 +3,7 @@ import widgets/shortcuts { Command }
 import ./bustle
 import ./game
 import ./hand
+import ./outline
 import ./panels/guide
 import ./plane/disk { Point }
 import ./rules/land
@@ -52,7 +53,7 @@ pub fn run(chosen: Action) {
 
   match chosen {
     :step(x, y) => {
-      hand.leave()
+      outline.follow_middle()
       viewpoint.step(Point { x: F64(x), y: F64(y) })
     }
     :go_home => viewpoint.glide_to_plot(land.shrine)

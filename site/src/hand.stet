@@ -1,25 +1,19 @@
 // What the mouse and fingers do on the disk, with the chosen tool.
-import page
 import extra/gestures { Motion }
-import widgets/toasts
 import ./aim { Aim, Vantage }
 import ./buttons { Buttons }
 import ./game
 import ./measuring
+import ./outline
 import ./plane/disk { Point }
 import ./plane/lens { Lens }
-import ./plane/sight
+import ./pointing { is_too_small, lens_of, present_vantage, seen_at, target_at, vantage_of }
 import ./rim { RunOn }
-import ./rules/estate { Refusal }
+import ./roaming { follows_glide }
 import ./rules/land { Plot }
 import ./tools { Tool }
 import ./viewpoint
-
-// Near the rim, plots are narrower than this many pixels, and too small to aim at. A click glides.
-const least_target = 14.0
-
-// For this many milliseconds after a click has set the land gliding, nobody can have aimed again.
-const time_to_aim = 500.0
+import ./work
 
 // A slide looks under the pointer after each such part of a step, so that it skips no plot.
 const stride = 0.01
@@ -35,24 +29,8 @@ var presser = 0
 // The stroke's pointer, while it's resting near the rim or sliding the land.
 var run_on: RunOn? = none
 
-// When the latest click that glided was let go.
-var glided_at: F64? = none
-
 // A stroke says only once that the rice has run out.
 var has_complained = false
-
-// Where the mouse is in the disk.
-var hovered: Point? = none
-
-live hovered_tile = if @hovered is some(seen) {
-  sight.tile_at(viewpoint.camera, seen)
-} else {
-  none
-}
-
-// The tile under the mouse, or else the one in the middle.
-pub live tile = @hovered_tile else viewpoint.middle
-pub live plot = land.plot_at(@tile.stance.tile)
 
 pub fn choose(chosen: Tool) {
   @tool = chosen
@@ -62,53 +40,6 @@ pub fn choose(chosen: Tool) {
 
 // The press that's under way, if there is one, does nothing more with the tool.
 pub fn let_go() { @aimed = none }
-
-fn lens_of(event: PointerEvent) -> Lens { Lens { radius: event.width / 2.0 } }
-fn seen_at(event: PointerEvent) -> Point { lens_of(event).to_disk(event.x, event.y) }
-
-fn vantage_of(event: PointerEvent) -> Vantage {
-  claim identical(result.camera, viewpoint.camera) and identical(result.lens, lens_of(event))
-
-  top_left = Point { x: (event.client_x - event.x).round(), y: (event.client_y - event.y).round() }
-  Vantage { camera: viewpoint.camera, lens: lens_of(event), top_left }
-}
-
-// The same, for a slide, which has no event to ask.
-fn present_vantage() -> Vantage {
-  claim identical(result.camera, viewpoint.camera)
-
-  box = page.rect("#land") else panic("the land is always on the page")
-  top_left = Point { x: box.x.round(), y: box.y.round() }
-  Vantage { camera: viewpoint.camera, lens: Lens { radius: box.width / 2.0 }, top_left }
-}
-
-fn is_too_small(lens: Lens, seen: Point) -> Bool { lens.tile_width(seen) < least_target }
-
-fn note_glide(event: PointerEvent) { @glided_at = event.time_stamp }
-
-fn follows_glide(event: PointerEvent) -> Bool {
-  @glided_at is some(time) and event.time_stamp - time < time_to_aim
-}
-
-// The plot at a point of the disk, if that's a place to work.
-fn target_at(lens: Lens, seen: Point) -> Plot? {
-  claim result is none or result == sight.plot_at(viewpoint.camera, seen)
-
-  if is_too_small(lens, seen) { none } else { sight.plot_at(viewpoint.camera, seen) }
-}
-
-// Where the pointer passed, in turn. A quick move is retraced a pixel at a time, since the fewest
-// steps between its ends may lie far from where it went.
-fn track_of(motion: Motion, lens: Lens) -> List<Point> {
-  pixels = motion.dx.hypot(motion.dy).ceil().to_int_clamped(low: 1)
-  var track = List<Point>()
-  for left in reverse 0..pixels {
-    back = F64(left) / F64(pixels)
-    track.push(lens.to_disk(motion.x - motion.dx * back, motion.y - motion.dy * back))
-  }
-
-  track
-}
 
 // Nothing is laid yet, since a second finger may still turn this into a move of the view.
 pub fn press(event: PointerEvent) {
@@ -137,31 +68,30 @@ pub fn press(event: PointerEvent) {
 }
 
 pub fn move(event: PointerEvent) {
-  claim never uses outlined_plot
+  claim never uses outline.settled_plot
   claim never uses game.begin_stroke
   claim any buttons.during(_) returned down { note_buttons(_, down) called }
 
-  @hovered = if event.touch { none } else { seen_at(event) }
+  if event.touch { outline.follow_middle() } else { outline.follow_mouse(seen_at(event)) }
   down = buttons.during(event.handle)
   note_buttons(event, down)
   motion = @pointers.move(event) else return
   if down == :left_down and @aimed is not none and @tool.paints() {
     follow_pointer(event, motion)
   } else {
-    pan(motion, lens_of(event))
+    roaming.pan(motion, lens_of(event))
   }
 }
 
 pub fn lift(event: PointerEvent) {
-  claim never uses outlined_plot
+  claim never uses outline.settled_plot
 
   held = @aimed.take()
   if not @pointers.lift(event) { return }
   if event.button == 0 and held is some(press) {
     if press.clicked(vantage_of(event)) is some(target) { use_once(press.tool, target) }
   } else {
-    viewpoint.glide_to_seen(seen_at(event))
-    note_glide(event)
+    roaming.glide_to_click(event)
   }
 }
 
@@ -176,7 +106,7 @@ pub fn cancel(event: PointerEvent) {
 pub fn move_off(event: PointerEvent) {
   claim never uses Storage
 
-  leave()
+  outline.follow_middle()
   note_buttons(event, :all_up)
 }
 
@@ -190,39 +120,9 @@ fn note_buttons(event: PointerEvent, down: Buttons) {
   if down != :left_down and event.id == @presser { let_go() }
 }
 
-pub fn leave() { @hovered = none }
-
-// For a button that glides to a plot. On a phone, this may scroll the land under the pointer.
-pub fn travel_to(target: Plot, event: PointerEvent) {
-  claim never uses Storage
-
-  leave()
-  viewpoint.glide_to_plot(target)
-  note_glide(event)
-  Window.scroll_into_view("land")
-}
-
-// The wheel pulls on the middle of the disk, so that it moves as far wherever the mouse is.
-pub fn scroll(event: PointerEvent) {
-  claim never uses Storage
-
-  if event.ctrl or event.meta { return }
-  event.prevent_default()
-  motion = gestures.wheel(event)
-  pull = Point { x: motion.dx, y: -motion.dy } / lens_of(event).radius
-  viewpoint.drag(Point {}, pull.limited_to(0.5))
-}
-
-fn pan(motion: Motion, lens: Lens) {
-  claim never uses Storage
-
-  from = lens.to_disk(motion.x - motion.dx, motion.y - motion.dy)
-  viewpoint.drag(from, lens.to_disk(motion.x, motion.y))
-}
-
 fn follow_pointer(event: PointerEvent, motion: Motion) {
   now = vantage_of(event)
-  for at, seen in track_of(motion, now.lens) {
+  for at, seen in pointing.track_of(motion, now.lens) {
     if not rim.is_in_band(seen) { @run_on = none }
     if at == 0 or is_on_new_target(now.lens, seen) { extend_stroke(now, seen) }
   }
@@ -240,8 +140,8 @@ fn extend_stroke(now: Vantage, seen: Point) {
   target = target_at(now.lens, seen)
   if target is none { @run_on = none }
   for along in held.drag_to(now, target) {
-    if use_on(held.tool, along) is some(:too_poor(cost)) {
-      if not @has_complained { complain(:too_poor(cost)) }
+    if work.use_on(held.tool, along) is some(:too_poor(cost)) {
+      if not @has_complained { work.complain(held.tool, :too_poor(cost)) }
       @has_complained = true
       @run_on = none
     }
@@ -265,7 +165,7 @@ task stop_when_left {
 }
 
 fn slide_for_frame(time: F64) {
-  claim never uses outlined_plot
+  claim never uses outline.settled_plot
   claim never uses game.begin_stroke
 
   var pointer = copy @run_on else return
@@ -293,37 +193,14 @@ fn slide(seen: Point, distance: F64) {
 // Uses the tool on the outlined tile, or on the one that will be once a glide has ended.
 pub fn use_on_outlined() {
   if @tool == :look { return }
-  match outlined_plot() {
+  match outline.settled_plot() {
     some(target) => use_once(@tool, target)
-    none => toasts.show("Your land ends six steps from the shrine.", kind: :warning)
+    none => work.complain_of_wilds()
   }
-}
-
-fn outlined_plot() -> Plot? {
-  land.plot_at((@hovered_tile else viewpoint.destination()).stance.tile)
 }
 
 fn use_once(used: Tool, target: Plot) {
   // Enter doesn't cut a stroke that's under way into two steps of Undo.
   if not (@aimed is some(held) and held.vantage == present_vantage()) { game.begin_stroke() }
-  if use_on(used, target) is some(refusal) { complain(refusal) }
-}
-
-fn use_on(used: Tool, target: Plot) -> Refusal? {
-  if used.piece is some(piece) { return game.lay(target, piece) }
-  if used == :clear { game.clear(target) }
-  if used == :measure { measuring.peg(target) }
-  none
-}
-
-fn complain(refusal: Refusal) {
-  message = match refusal {
-    :spring => "Nothing can be built on a spring."
-    :occupied(piece) if piece == @tool.piece => return
-    :occupied(piece) => "There's a {piece.name} there. Clear it first."
-    :too_poor(cost) =>
-      "That takes {cost.with_noun("sack", "sacks")} of rice, and you have {game.rice}."
-  }
-
-  toasts.show(message, kind: :warning, duration: 3s)
+  if work.use_on(used, target) is some(refusal) { work.complain(used, refusal) }
 }

@@ -1,5 +1,6 @@
 import random
 import test_tabs { css, wait }
+import ./plane/disk { Point }
 import ./plane/sight
 import ./player { Player, all_hedges }
 import ./rules/land { Plot }

@@ -1,5 +1,5 @@
 // The pegs that the player has put in with the measuring tool.
-import ./hand
+import ./outline
 import ./rules/cord { Cord }
 import ./rules/land { Plot }
 
@@ -10,7 +10,7 @@ var pegs = Pegs.no_pegs
 // Until the second peg is in, the cord follows the outlined plot.
 pub live stretched: Cord? = match @pegs {
   :no_pegs => none
-  :one(from) => Cord(from, hand.plot else from)
+  :one(from) => Cord(from, outline.plot else from)
   :both(from, to) => Cord(from, to)
 }
 

@@ -1,7 +1,7 @@
 // Describes the measuring cord if it's out, and otherwise the outlined tile.
 import ../game
-import ../hand
 import ../measuring
+import ../outline
 import ../rules/land
 import ../rules/report
 
@@ -13,7 +13,7 @@ pub view Inspector() {
         <span id="place" class="muted">"By the cord"</span>
       </header>
       <p id="report">{cord.description()}</p>
-    } else if hand.plot is some(plot) {
+    } else if outline.plot is some(plot) {
       <header>
         <h2 id="piece">{report.title(game.survey, plot)}</h2>
         <span id="place" class="muted">"Ring {land.ring(plot)}"</span>

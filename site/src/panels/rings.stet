@@ -1,6 +1,6 @@
 // A chart of how much land each ring holds, and how much of it is built on.
 import ../game
-import ../hand
+import ../outline
 import ../rules/land
 import ../rules/layout { Layout }
 
@@ -28,7 +28,7 @@ pub view Rings() {
 }
 
 view Ring(ring: Int, built: Int) {
-  <li class.current={hand.plot is some(plot) and land.ring(plot) == ring}>
+  <li class.current={outline.plot is some(plot) and land.ring(plot) == ring}>
     <span>"Ring {ring}"</span>
     <span class="track">
       <span class="bar" style.width="{100.0 * F64(sizes[ring]) / F64(sizes[land.radius])}%">

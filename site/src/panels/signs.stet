@@ -2,8 +2,8 @@
 import browser
 import math { pi }
 import ../game
-import ../hand
 import ../plane/bearings
+import ../roaming
 import ../viewpoint
 
 // The pixels that a sign takes up along the rim.
@@ -25,7 +25,7 @@ pub view Signs() {
             class.lit={game.lit.has(sign.town)}
             class.below={sign.place.sin() < 0.0}
             tabindex="-1"
-            on.click={hand.travel_to(sign.town.gate, event)}
+            on.click={roaming.travel_to(sign.town.gate, event)}
           >
             {sign.town.label}
           </button>

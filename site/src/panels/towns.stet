@@ -2,7 +2,7 @@
 import icons { Icon }
 import ../charters
 import ../game
-import ../hand
+import ../roaming
 import ../rules/lanterns
 import ../rules/ledger { appetite }
 import ../rules/towns { Town }
@@ -36,7 +36,7 @@ view Row(town: Town) {
       class="icon"
       aria-label="Glide to {town.label}"
       data-tip="Glide to {town.label}"
-      on.click={hand.travel_to(town.gate, event)}
+      on.click={roaming.travel_to(town.gate, event)}
     >
       <Icon name={icons.map_pin}/>
     </button>
