@@ -42,13 +42,13 @@ rules/traffic.stet caught by rules/carriers.tests
 
 a click works on the plot where it's let go
 hand.stet caught by prove
-- press.clicked(vantage_of(event)) is some(target)
-+ press.clicked(vantage_of(event)) is some(_) and target_at(lens_of(event), seen_at(event)) is some(target)
+- press.aim.clicked(vantage_of(event)) is some(target)
++ press.aim.clicked(vantage_of(event)) is some(_) and target_at(lens_of(event), seen_at(event)) is some(target)
 
 a click doesn't ask whether the view has moved
 hand.stet caught by prove
-- press.clicked(vantage_of(event))
-+ press.clicked(press.vantage else vantage_of(event))
+- aim.clicked(vantage_of(event))
++ aim.clicked(press.aim.vantage else vantage_of(event))
 
 a stroke goes on after the view has moved
 aim.stet caught by prove
@@ -83,8 +83,8 @@ hand.stet caught by fingers.tests
 
 dragging with Hamlet lays hamlets
 hand.stet caught by hand.tests
-- @aimed is not none and @tool.paints()
-+ @aimed is not none
+- and @tool.paints() and
++ and
 
 a task writes over the save
 game.stet caught by check
@@ -139,9 +139,9 @@ bustle.stet caught by fingers.tests
 # Running on at the rim.
 
 a slide doesn't ask whether the view has moved
-hand.stet caught by prove
-- held.slide(present_vantage(),
-+ held.slide(held.vantage else present_vantage(),
+presses.stet caught by prove
+- @aim.slide(present_vantage(),
++ @aim.slide(copy @aim.vantage else present_vantage(),
 
 a slide runs into the wilds
 aim.stet caught by prove
@@ -149,19 +149,19 @@ aim.stet caught by prove
 + if sight.plot_at(now.camera, seen) is none
 
 a slide begins a new step of Undo
-hand.stet caught by check
-- if is_starting {
-+ if is_starting { game.begin_stroke() } else {
+presses.stet caught by check
+- if is_starting and
++ if is_starting { game.begin_stroke() } else if
 
 a slide starts on a plot that can't be paid for
-hand.stet caught by sliding.tests
-- if is_starting {
-+ if is_starting and distance < 0.0 {
+presses.stet caught by sliding.tests
+- if is_starting and
++ if is_starting and distance < 0.0 and
 
 a quick move across the middle doesn't stop a slide
-hand.stet caught by sliding.tests
-- if not rim.is_in_band(seen) {
-+ if not rim.is_in_band(seen_at(event)) {
+presses.stet caught by sliding.tests
+- not rim.is_in_band(seen) {
++ not rim.is_in_band(seen_at(event)) {
 
 a tremble isn't resting
 rim.stet caught by sliding.tests
@@ -173,10 +173,10 @@ tools.stet caught by prove
 - { @piece is not none }
 + { @piece is not none or self == :clear }
 
-an aim outlives the left button while the right is down
+a press outlives the left button while the right is down
 hand.stet caught by prove
-- if down != :left_down and event.id
-+ if down == :all_up and event.id
+- if down != :left_down and @state
++ if down == :all_up and @state
 
 # The cord.
 
@@ -297,7 +297,7 @@ hand.stet caught by hand.tests
 + some(target) => if work.use_on(@tool, target) is some(refusal) { work.complain(@tool, refusal) }
 
 a stroke doesn't say that the rice has run out
-hand.stet caught by hand.tests
+presses.stet caught by hand.tests
 - if not @has_complained
 + if @has_complained
 

@@ -115,9 +115,7 @@ spec fn was_aimed_at(plot: Plot) -> Bool {
 
 spec fn was_in_view_of_press(plot: Plot) -> Bool {
   (any Aim.clicked(aim, now) returned clicked { clicked == plot and now == aim.pressed_in })
-    or (any Aim.drag_to(aim, now, _) returned plots {
-      plots.has(plot) and now == aim.pressed_in
-    })
+    or (any Aim.drag_to(aim, now, _) returned plots { plots.has(plot) and now == aim.pressed_in })
 }
 
 spec fn is_present_view(now: Vantage) -> Bool {

@@ -17,7 +17,7 @@ pub fn press(event: PointerEvent) {
 
   if not event.touch { return }
   if may_be_joined(event.time_stamp) {
-    hand.let_go()
+    hand.drop_press()
     game.return_to_bookmark()
   }
 

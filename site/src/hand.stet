@@ -1,69 +1,73 @@
-// What the mouse and fingers do on the disk, with the chosen tool.
-import extra/gestures { Motion }
-import ./aim { Aim, Vantage }
+// The chosen tool, and whether each event on the disk goes to a press of it or moves the view.
+//
+// A press can end in two ways while its pointer is still down:
+// - It's dropped when the player turns to something else, such as another tool, button or finger,
+//   or the guide. The pointer then moves the view, as it does with Look.
+// - It loses its aim when the view moves under it, or the tab or window is left. The player may
+//   think that the stroke is still going, so the press keeps its pointer, and the stroke does
+//   nothing. Otherwise the rest of it would fling the land, or a click would glide.
+import extra/gestures
+import ./aim { Aim }
 import ./buttons { Buttons }
 import ./game
 import ./measuring
 import ./outline
-import ./plane/disk { Point }
-import ./plane/lens { Lens }
 import ./pointing { is_too_small, lens_of, present_vantage, seen_at, target_at, vantage_of }
-import ./rim { RunOn }
+import ./presses { Press }
 import ./roaming { follows_glide }
 import ./rules/land { Plot }
 import ./tools { Tool }
 import ./viewpoint
 import ./work
 
-// A slide looks under the pointer after each such part of a step, so that it skips no plot.
-const stride = 0.01
+// A press takes the tool with it, so no other can be chosen without dropping the press.
+type State = raised(Tool) | pressing(Press)
 
-pub var tool = Tool.look
-
+var state = State.raised(:look)
 var pointers = gestures.Pointers.new()
-var aimed: Aim? = none
 
-// The id of the pointer that last pressed the disk, and so has any aim.
-var presser = 0
-
-// The stroke's pointer, while it's resting near the rim or sliding the land.
-var run_on: RunOn? = none
-
-// A stroke says only once that the rice has run out.
-var has_complained = false
-
-pub fn choose(chosen: Tool) {
-  @tool = chosen
-  measuring.pull_up()
-  let_go()
+pub live tool = match @state {
+  :raised(chosen) => chosen
+  :pressing(press) => press.aim.tool
 }
 
-// The press that's under way, if there is one, does nothing more with the tool.
-pub fn let_go() { @aimed = none }
+pub fn choose(chosen: Tool) {
+  @state = :raised(chosen)
+  measuring.pull_up()
+}
+
+pub fn drop_press() { @state = :raised(@tool) }
+
+// This works on a copy, since the compiler can't tell that a press's code leaves the var alone.
+fn change_press(change: fn(edit Press)) {
+  :pressing(press) = @state else return
+  var changed = copy press
+  change(edit changed)
+  @state = :pressing(changed)
+}
 
 // Nothing is laid yet, since a second finger may still turn this into a move of the view.
 pub fn press(event: PointerEvent) {
   claim never uses Storage
 
-  // Look, the other buttons and a second finger are for moving the view, and never take an aim.
-  claim if @tool == :look or event.button != 0 or @pointers.count() > 1 { @aimed is none }
+  // Look, the other buttons and a second finger are for moving the view, and never start a press.
+  claim if @tool == :look or event.button != 0 or @pointers.count() > 1 { @state is :raised(_) }
 
   // Nor do the clicks of someone who's traveling, whatever has slid under the pointer.
-  claim if is_too_small(lens_of(event), seen_at(event)) or follows_glide(event) { @aimed is none }
+  claim if is_too_small(lens_of(event), seen_at(event)) or follows_glide(event) {
+    @state is :raised(_)
+  }
 
   // A press slides nothing until it has been dragged.
-  claim @run_on is none
+  claim if @state is :pressing(press) { press.run_on is none }
 
   @pointers.press(event)
-  @presser = event.id
-  @aimed = none
-  @run_on = none
+  drop_press()
   if @pointers.count() > 1 or event.button != 0 or @tool == :look { return }
   if follows_glide(event) { return }
   pressed = target_at(lens_of(event), seen_at(event)) else return
   viewpoint.stop_gliding()
-  @aimed = Aim(@tool, vantage_of(event), pressed)
-  @has_complained = false
+  @state = :pressing(Press(event.id, Aim(@tool, vantage_of(event), pressed)))
   game.begin_stroke()
 }
 
@@ -76,8 +80,8 @@ pub fn move(event: PointerEvent) {
   down = buttons.during(event.handle)
   note_buttons(event, down)
   motion = @pointers.move(event) else return
-  if down == :left_down and @aimed is not none and @tool.paints() {
-    follow_pointer(event, motion)
+  if down == :left_down and @tool.paints() and @state is :pressing(_) {
+    change_press(press => press.follow(event, motion))
   } else {
     roaming.pan(motion, lens_of(event))
   }
@@ -86,10 +90,11 @@ pub fn move(event: PointerEvent) {
 pub fn lift(event: PointerEvent) {
   claim never uses outline.settled_plot
 
-  held = @aimed.take()
+  before = @state
+  drop_press()
   if not @pointers.lift(event) { return }
-  if event.button == 0 and held is some(press) {
-    if press.clicked(vantage_of(event)) is some(target) { use_once(press.tool, target) }
+  if event.button == 0 and before is :pressing(press) {
+    if press.aim.clicked(vantage_of(event)) is some(target) { use_once(press.aim.tool, target) }
   } else {
     roaming.glide_to_click(event)
   }
@@ -98,7 +103,7 @@ pub fn lift(event: PointerEvent) {
 pub fn cancel(event: PointerEvent) {
   claim never uses Storage
 
-  @aimed = none
+  drop_press()
   @pointers.cancel(event)
 }
 
@@ -112,82 +117,32 @@ pub fn move_off(event: PointerEvent) {
 
 // No lift comes while another button is down, or for one that's let go in another tab.
 fn note_buttons(event: PointerEvent, down: Buttons) {
-  // An aim doesn't outlive its button, and a mouse that passes by leaves a finger's alone.
-  claim if event.id == @presser and down != :left_down { @aimed is none }
-  claim if event.id != @presser { identical(@aimed, old @aimed) }
+  // A press doesn't outlive its button, and a mouse that passes by leaves a finger's alone.
+  claim if @state is :pressing(press) and press.pointer == event.id { down == :left_down }
+  claim identical(@state, old @state)
+    or (old @state is :pressing(press) and press.pointer == event.id)
 
   if down == :all_up { @pointers.cancel(event) }
-  if down != :left_down and event.id == @presser { let_go() }
-}
-
-fn follow_pointer(event: PointerEvent, motion: Motion) {
-  now = vantage_of(event)
-  for at, seen in pointing.track_of(motion, now.lens) {
-    if not rim.is_in_band(seen) { @run_on = none }
-    if at == 0 or is_on_new_target(now.lens, seen) { extend_stroke(now, seen) }
+  if down != :left_down and @state is :pressing(press) and press.pointer == event.id {
+    drop_press()
   }
-
-  @run_on = rim.follow(@run_on, now.lens, seen_at(event), event.time_stamp)
-}
-
-fn is_on_new_target(lens: Lens, seen: Point) -> Bool {
-  @aimed is some(held) and held.last != target_at(lens, seen)
-}
-
-// Takes the stroke to what's under the pointer. A slide stops at what can't be worked or paid for.
-fn extend_stroke(now: Vantage, seen: Point) {
-  var held = copy @aimed else return
-  target = target_at(now.lens, seen)
-  if target is none { @run_on = none }
-  for along in held.drag_to(now, target) {
-    if work.use_on(held.tool, along) is some(:too_poor(cost)) {
-      if not @has_complained { work.complain(held.tool, :too_poor(cost)) }
-      @has_complained = true
-      @run_on = none
-    }
-  }
-
-  @aimed = held
 }
 
 task run_on_at_the_rim {
-  run while @aimed is not none and @run_on is not none
+  run while @state is :pressing(Press { run_on: some(_), .. })
 
-  loop { slide_for_frame(await Window.next_frame()) }
+  loop {
+    time = await Window.next_frame()
+    change_press(press => press.advance(time))
+  }
 }
 
 // A button that's let go in another tab or window may never be reported.
-task stop_when_left {
+task lose_aim_when_left {
   loop {
     await Window.wait_for(["blur", "visibilitychange"])
-    if edit @aimed is some(held) { held.lose() }
+    change_press(press => press.lose_aim())
   }
-}
-
-fn slide_for_frame(time: F64) {
-  claim never uses outline.settled_plot
-  claim never uses game.begin_stroke
-
-  var pointer = copy @run_on else return
-  is_starting = not pointer.is_sliding()
-  distance = pointer.advance(time) else return
-  @run_on = pointer
-
-  // The plot that it has rested on may be one that it can't get past.
-  if is_starting { extend_stroke(present_vantage(), pointer.seen) }
-  strides = (distance / stride).ceil().to_int_clamped(low: 1)
-  for _ in 0..strides {
-    if @run_on is not none { slide(pointer.seen, distance / F64(strides)) }
-  }
-}
-
-fn slide(seen: Point, distance: F64) {
-  var held = copy @aimed else return
-  slid = held.slide(present_vantage(), seen, distance)
-  @aimed = held
-  if slid is some(camera) { viewpoint.slide_to(camera) } else { @run_on = none }
-  now = present_vantage()
-  if is_on_new_target(now.lens, seen) { extend_stroke(now, seen) }
 }
 
 // Uses the tool on the outlined tile, or on the one that will be once a glide has ended.
@@ -201,6 +156,7 @@ pub fn use_on_outlined() {
 
 fn use_once(used: Tool, target: Plot) {
   // Enter doesn't cut a stroke that's under way into two steps of Undo.
-  if not (@aimed is some(held) and held.vantage == present_vantage()) { game.begin_stroke() }
+  is_mid_stroke = @state is :pressing(press) and press.aim.vantage == present_vantage()
+  if not is_mid_stroke { game.begin_stroke() }
   if work.use_on(used, target) is some(refusal) { work.complain(used, refusal) }
 }

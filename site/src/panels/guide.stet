@@ -10,7 +10,7 @@ import ../viewpoint
 pub var is_open = false
 
 pub fn open() {
-  hand.let_go()
+  hand.drop_press()
   @is_open = true
 }
 
