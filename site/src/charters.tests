@@ -161,12 +161,10 @@ test "a price that another tab raises during a press isn't paid" {
 test "a charter isn't bought with a refund that a second finger may take back" {
   player = Player()
   player.tab.click("Clear")
-  ((x, y), (far_x, far_y)) = (player.pixel(player.seen(52)), player.pixel(player.seen(126)))
-  player.tab.finger_down(css("#land"), x, y)
-  player.tab.finger_move(css("#land"), far_x, far_y)
+  player.drag_finger([52, 126])
   press(player, :elm, :enter)
   expect player.text("#rice") == "56"
   expect player.tab.is_visible("That takes 50 sacks of rice, and you have 30.")
-  player.tab.finger_down(css("#land"), x, y, finger: 2)
+  player.put_finger(player.seen(52), finger: 2)
   expect player.changed_plots() == [] and player.text("#rice") == "30"
 }

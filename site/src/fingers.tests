@@ -9,29 +9,17 @@ import ./rules/reign { Reign }
 
 with test_tabs
 
-// A finger lands on the plot and slides right. After `gap` another lands, and both slide up.
+// A finger lands on the plot and moves right. After `gap` another lands, and both move up.
 fn look_around(player: Player, plot: Plot, gap: Duration) {
-  (x, y) = player.pixel(player.seen(plot))
-  player.tab.finger_down(css("#land"), x, y)
-  player.tab.finger_move(css("#land"), x + 15.0, y)
+  start = player.seen(plot)
+  player.put_finger(start)
+  player.move_finger(player.shifted(start, right: 15.0))
   wait(gap)
-  player.tab.finger_down(css("#land"), x + 115.0, y, finger: 2)
-  player.tab.finger_move(css("#land"), x + 15.0, y - 100.0)
-  player.tab.finger_move(css("#land"), x + 115.0, y - 100.0, finger: 2)
+  player.put_finger(player.shifted(start, right: 115.0), finger: 2)
+  player.move_finger(player.shifted(start, right: 15.0, up: 100.0))
+  player.move_finger(player.shifted(start, right: 115.0, up: 100.0), finger: 2)
   player.tab.finger_up()
   player.tab.finger_up(finger: 2)
-}
-
-// The finger is left down on the last plot.
-fn slide(player: Player, plots: [Plot]) {
-  for at, plot in plots {
-    (x, y) = player.pixel(player.seen(plot))
-    if at == 0 {
-      player.tab.finger_down(css("#land"), x, y)
-    } else {
-      player.tab.finger_move(css("#land"), x, y)
-    }
-  }
 }
 
 test "two fingers clear nothing, though the first slid before the second landed" {
@@ -59,12 +47,12 @@ test "two fingers lay nothing, and leave Redo as it was" {
 test "a second finger that comes late leaves the stroke, as one step of Undo" {
   player = Player()
   player.tab.click("Lane")
-  slide(player, [15, 4, 16])
+  player.drag_finger([15, 4, 16])
   wait(1s)
-  (x, y) = player.pixel(player.seen(16))
-  player.tab.finger_down(css("#land"), x + 100.0, y - 50.0, finger: 2)
-  player.tab.finger_move(css("#land"), x, y - 100.0)
-  player.tab.finger_move(css("#land"), x + 100.0, y - 150.0, finger: 2)
+  end = player.seen(16)
+  player.put_finger(player.shifted(end, right: 100.0, up: 50.0), finger: 2)
+  player.move_finger(player.shifted(end, up: 100.0))
+  player.move_finger(player.shifted(end, right: 100.0, up: 150.0), finger: 2)
   player.tab.finger_up()
   player.tab.finger_up(finger: 2)
   expect player.changed_plots() == [4, 15, 16] and player.text("#rice") == "27"
@@ -76,10 +64,10 @@ test "a second finger that comes late leaves the stroke, as one step of Undo" {
 test "one finger lays as it goes, and the next touch leaves that, however quick they are" {
   player = Player()
   player.tab.click("Lane")
-  slide(player, [15, 4, 16])
+  player.drag_finger([15, 4, 16])
   expect player.pieces([15, 4, 16]) == [:lane, :lane, :lane]
   player.tab.finger_up()
-  slide(player, [21])
+  player.drag_finger([21])
   player.tab.finger_up()
   expect player.changed_plots() == [4, 15, 16, 21] and player.text("#rice") == "26"
 }
@@ -87,11 +75,11 @@ test "one finger lays as it goes, and the next touch leaves that, however quick 
 test "a mouse that passes over the disk leaves a finger's stroke and its tap alone" {
   player = Player()
   player.tab.click("Lane")
-  slide(player, [15, 4])
+  player.drag_finger([15, 4])
   pass_mouse_over(player)
-  move_to(player, player.seen(16), 1)
+  player.move_finger(player.seen(16))
   player.tab.finger_up()
-  slide(player, [21])
+  player.drag_finger([21])
   pass_mouse_over(player)
   player.tab.finger_up()
   expect player.changed_plots() == [4, 15, 16, 21]
@@ -100,17 +88,6 @@ test "a mouse that passes over the disk leaves a finger's stroke and its tap alo
 fn pass_mouse_over(player: Player) {
   player.hover(7)
   player.tab.hover(css("h1"))
-}
-
-// The finger lands at a point of the disk, or else just outside it.
-fn put_down(player: Player, seen: Point?, finger: Int) {
-  (x, y) = player.pixel(seen else Point { x: -0.9, y: 0.9 })
-  player.tab.finger_down(css(if seen is none { ".stage" } else { "#land" }), x, y, finger: finger)
-}
-
-fn move_to(player: Player, seen: Point, finger: Int) {
-  (x, y) = player.pixel(seen)
-  player.tab.finger_move(css("#land"), x, y, finger: finger)
 }
 
 type Landing = both_on_land | first_beside_it | second_beside_it
@@ -132,17 +109,26 @@ test "whatever two fingers do that land within half a second, the game and its h
   for key in ["2", "3", "4", "5", "6", "7", "8", "8"] {
     player.tab.press(key)
     spots = List.filled_by(4, _ => Point.polar(0.7 * luck.float(), 6.3 * luck.float()))
-    put_down(player, if landing == :first_beside_it { none } else { spots[0] }, 1)
-    if landing != :first_beside_it { move_to(player, spots[1], 1) }
+    if landing == :first_beside_it {
+      player.put_finger_beside_disk()
+    } else {
+      player.put_finger(spots[0])
+      player.move_finger(spots[1])
+    }
+
     wait(Duration.from_ms(luck.below(500)))
-    put_down(player, if landing == :second_beside_it { none } else { spots[2] }, 2)
+    if landing == :second_beside_it {
+      player.put_finger_beside_disk(finger: 2)
+    } else {
+      player.put_finger(spots[2], finger: 2)
+    }
 
     // One finger may leave at once, and the other goes on for a while.
     stays = if landing == :second_beside_it { 1 } else { 2 }
     leaves_early = luck.below(2) == 0
     if leaves_early { player.tab.finger_up(finger: 3 - stays) }
     wait(600ms)
-    move_to(player, spots[3], stays)
+    player.move_finger(spots[3], finger: stays)
     player.tab.finger_up(finger: stays)
     if not leaves_early { player.tab.finger_up(finger: 3 - stays) }
     expect player.changes(start) == [4] and player.tab.stored(:local, "paddies") == saved
@@ -160,11 +146,11 @@ test "the second finger has just half a second, counted from the first one's lan
   (gap, cleared) = each((490ms, 0), (510ms, 1))
   player = Player()
   player.tab.click("Clear")
-  put_down(player, player.seen(1), 1)
+  player.put_finger(player.seen(1))
   wait(300ms)
-  move_to(player, player.seen(1, x: 0.5), 1)
+  player.move_finger(player.seen(1, x: 0.5))
   wait(gap - 300ms)
-  put_down(player, Point {}, 2)
+  player.put_finger(Point {}, finger: 2)
   expect player.changed_plots().size == cleared
 }
 
@@ -174,9 +160,9 @@ test "keys that are pressed between the two fingers don't save the stroke" {
   player = Player()
   player.tab.click("Lane")
   player.click(21)
-  slide(player, [15, 4])
+  player.drag_finger([15, 4])
   player.tab.press(key)
-  put_down(player, Point {}, 2)
+  player.put_finger(Point {}, finger: 2)
   expect player.changed_plots() == [21] and player.tab.is_disabled("Redo")
   player.tab.press("ctrl+z")
   expect player.changed_plots() == []
@@ -190,9 +176,9 @@ test "the carriers lose nothing to two fingers, though a beat comes between them
   player.tab.click("Clear")
   player.tab.press("p")
   wait(start)
-  slide(player, [20, 6, 10, 29])
+  player.drag_finger([20, 6, 10, 29])
   wait(450ms)
-  put_down(player, Point {}, 2)
+  player.put_finger(Point {}, finger: 2)
   wait(4050ms - start)
   expect player.changed_plots() == [] and player.text("#rice") == "34"
 }
@@ -213,11 +199,11 @@ test "what another tab builds between the two fingers stays, and only that" {
   is_heard = each(true, false)
   player = Player()
   player.tab.click("Lane")
-  slide(player, [15, 4])
+  player.drag_finger([15, 4])
   var built = player.layout()
   built.put(21, :granary)
   player.load(built, is_heard: is_heard)
-  put_down(player, Point {}, 2)
+  player.put_finger(Point {}, finger: 2)
   expect player.changed_plots() == [21] and player.tab.is_disabled("Undo")
 }
 
@@ -226,20 +212,20 @@ test "two fingers bring nothing back from a game that another tab has ended" {
   player.tab.click("Hedge")
   player.click(4)
   player.tab.click("Clear")
-  slide(player, [4, 14])
+  player.drag_finger([4, 14])
   player.tab.store(:local, "paddies", json.encode(Reign { ..Reign(), era: 1 }), is_heard: false)
-  put_down(player, Point {}, 2)
+  player.put_finger(Point {}, finger: 2)
   expect player.changed_plots() == [] and player.tab.is_disabled("Undo")
 }
 
 test "if another tab spends a stroke's refund between the two fingers, the stroke is left to Undo" {
   player = Player()
   player.tab.click("Clear")
-  slide(player, [52, 126])
+  player.drag_finger([52, 126])
   var reign = player.saved()
   expect reign.buy_charter(:hazel, 50) is none
   player.save(reign)
-  put_down(player, Point {}, 2)
+  player.put_finger(Point {}, finger: 2)
   expect player.saved() == reign and player.tab.is_visible("Not enough rice")
   reign.estate.earn(20)
   player.save(reign)

@@ -128,10 +128,11 @@ test "a right click glides and lays nothing" {
 test "two fingers move the view and lay nothing" {
   player = Player()
   player.tab.click("Clear")
-  player.tab.finger_down(css("#land"), 300.0, 350.0)
-  player.tab.finger_down(css("#land"), 400.0, 350.0, finger: 2)
-  player.tab.finger_move(css("#land"), 300.0, 180.0)
-  player.tab.finger_move(css("#land"), 400.0, 180.0, finger: 2)
+  (first, second) = (Point { x: -0.15 }, Point { x: 0.15 })
+  player.put_finger(first)
+  player.put_finger(second, finger: 2)
+  player.move_finger(player.shifted(first, up: 170.0))
+  player.move_finger(player.shifted(second, up: 170.0), finger: 2)
   player.tab.finger_up()
   player.tab.finger_up(finger: 2)
   expect player.layout() == Layout.starter() and player.text("#place") == "Ring 0"
@@ -140,9 +141,7 @@ test "two fingers move the view and lay nothing" {
 test "an interrupted stroke keeps what it laid, and goes no farther" {
   player = Player()
   player.tab.click("Hedge")
-  (from, to) = (player.pixel(player.seen(4)), player.pixel(player.seen(14)))
-  player.tab.finger_down(css("#land"), from.0, from.1)
-  player.tab.finger_move(css("#land"), to.0, to.1)
+  player.drag_finger([4, 14])
   player.tab.cancel_touch()
   player.hover(21)
   expect player.pieces([4, 14, 21]) == [:hedge, :hedge, :meadow] and player.text("#rice") == "26"

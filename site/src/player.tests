@@ -44,9 +44,16 @@ pub fn Player.unpaused(
   Player { tab, camera: sight.opening_camera() }
 }
 
+pub fn Player.radius(self) -> F64 { @tab.bounding_box(css("#land")).width / 2.0 }
+
 pub fn Player.pixel(self, seen: Point) -> (F64, F64) {
-  radius = @tab.bounding_box(css("#land")).width / 2.0
+  radius = @radius()
   ((1.0 + seen.x) * radius, (1.0 - seen.y) * radius)
+}
+
+// The point of the disk that's some pixels from another.
+pub fn Player.shifted(self, seen: Point, right: F64 = 0.0, up: F64 = 0.0) -> Point {
+  seen + Point { x: right, y: up } / @radius()
 }
 
 // Where a point of a plot should be in the disk.
@@ -74,6 +81,27 @@ pub fn Player.drag(self, plots: [Plot]) {
   @tab.pointer_down()
   for plot in plots[1..] { @hover(plot) }
   @tab.pointer_up()
+}
+
+pub fn Player.put_finger(self, seen: Point, finger: Int = 1) {
+  (x, y) = @pixel(seen)
+  @tab.finger_down(css("#land"), x, y, finger: finger)
+}
+
+pub fn Player.put_finger_beside_disk(self, finger: Int = 1) {
+  (x, y) = @pixel(Point { x: -0.9, y: 0.9 })
+  @tab.finger_down(css(".stage"), x, y, finger: finger)
+}
+
+pub fn Player.move_finger(self, seen: Point, finger: Int = 1) {
+  (x, y) = @pixel(seen)
+  @tab.finger_move(css("#land"), x, y, finger: finger)
+}
+
+// The finger is left down on the last plot.
+pub fn Player.drag_finger(self, plots: [Plot]) {
+  @put_finger(@seen(plots[0]))
+  for plot in plots[1..] { @move_finger(@seen(plot)) }
 }
 
 // Waits for a glide to the plot, which the test has just set off.

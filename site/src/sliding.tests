@@ -29,10 +29,8 @@ fn out_past(player: Player, plot: Plot, radius: F64 = 0.9) -> Point {
 
 fn drag_out(player: Player, plot: Plot, pointer: Pointer = :mouse, radius: F64 = 0.9) {
   if pointer == :finger {
-    (x, y) = player.pixel(player.seen(plot))
-    player.tab.finger_down(css("#land"), x, y)
-    (to_x, to_y) = player.pixel(out_past(player, plot, radius: radius))
-    player.tab.finger_move(css("#land"), to_x, to_y)
+    player.put_finger(player.seen(plot))
+    player.move_finger(out_past(player, plot, radius: radius))
   } else {
     player.hover(plot)
     player.tab.pointer_down()
@@ -171,8 +169,7 @@ test "a slide begins after half a second of trembling, and goes a step a second"
   drag_out(player, 4)
   for shake in [3.0, -3.0, 3.0, 0.0] {
     wait(120ms)
-    (x, y) = player.pixel(out_past(player, 4))
-    player.tab.point_at(css("#land"), x + shake, y + shake)
+    player.point(player.shifted(out_past(player, 4), right: shake, up: -shake))
   }
 
   expect player.view() == before
@@ -263,10 +260,9 @@ test "a stroke runs on while the carriers walk" {
 test "Clear that slips and is held near the rim takes only the plot that was pressed" {
   player = holding("Clear")
   before = player.view()
-  (x, y) = player.pixel(player.seen(20))
   player.hover(20)
   player.tab.pointer_down()
-  player.tab.point_at(css("#land"), x + 6.0, y)
+  player.point(player.shifted(player.seen(20), right: 6.0))
   player.hover(20)
   wait(3s)
   expect player.changed_plots() == [20] and player.text("#rice") == "31" and player.view() == before
@@ -325,7 +321,7 @@ test "a second finger ends a slide, and takes the stroke back only within half a
   player = holding("Lane", pointer: :finger)
   drag_out(player, 4, pointer: :finger)
   wait(gap)
-  player.tab.finger_down(css("#land"), 170.0, 170.0, finger: 2)
+  player.put_finger(Point {}, finger: 2)
   stopped = player.view()
   wait(3s)
   expect player.changed_plots().size == left and player.view() == stopped
