@@ -73,8 +73,7 @@ test "a charter that the store can't pay for is refused for that, even on bare l
 
 test "a saved game that's already under 40 sacks still loads" {
   player = Player()
-  var reign = game_on(Layout.empty(), 30)
-  reign.estate.pay(28)
+  reign = game_on(Layout.empty(), 2)
   player.save(reign)
   player.tab.reload()
   expect player.text("#rice") == "2" and player.saved() == reign
@@ -101,10 +100,8 @@ fn press(player: Player, town: Town, how: Press) {
 // Another tab takes the clock and buys Alder's charter, and this one hears of neither.
 fn sleep_through_purchase(player: Player) {
   player.save(game_on(long_lanes(), 200))
-  var reign = player.saved()
-  expect reign.buy_charter(:alder, 50) is none
-  player.tab.store(:local, "paddies-clock", `"another tab"`, is_heard: false)
-  player.save(reign, is_heard: false)
+  player.sleep_through_losing_clock()
+  player.buy_in_another_tab(:alder, is_heard: false)
 }
 
 test "however it's pressed, a tab that slept buys nothing at a price that it didn't show" {
@@ -121,7 +118,7 @@ test "however it's pressed, a tab that slept buys nothing at a price that it did
     expect player.text("#rice, .sacks") == "50 | 0 of 300 | 0 of 300"
   }
 
-  for label in ["How to play", "Start over", "Erase and start over"] { b.tab.click(label) }
+  b.start_over()
   for player in [a, b] { expect player.tab.texts(css(".offer")) == ["Buy for 50"; 8] }
 }
 

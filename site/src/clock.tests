@@ -98,14 +98,14 @@ test "each kind of use takes the clock, and leaves the saved game alone" {
   (a, b) = (Player(), Player())
   a.tab.click("Hedge")
   a.click(4)
-  saved = a.tab.stored(:local, "paddies")
+  saved = a.saved_text()
   for how in Use.all {
     if how is :key_in_guide | :click_in_guide { a.tab.press("?") }
     b.tab.press("x")
     expect says_waiting(a) and not says_waiting(b)
     use(a, how)
     expect says_waiting(b) and not says_waiting(a)
-    expect a.tab.stored(:local, "paddies") == saved
+    expect a.saved_text() == saved
   }
 
   // None of these is a use.
@@ -182,7 +182,7 @@ test "a tab that's opened alone starts its carriers from home" {
 test "a tab that slept through losing the clock earns nothing more" {
   player = Player.unpaused()
   wait(3500ms)
-  player.tab.store(:local, "paddies-clock", `"another tab"`, is_heard: false)
+  player.sleep_through_losing_clock()
   wait(2s)
   expect player.text("#rice") == "30" and says_waiting(player)
 }
@@ -190,7 +190,7 @@ test "a tab that slept through losing the clock earns nothing more" {
 test "a tab that slept takes over the carriers on the land as it now is" {
   set_time_limit(2m)
   player = Player()
-  player.tab.store(:local, "paddies-clock", `"another tab"`, is_heard: false)
+  player.sleep_through_losing_clock()
   player.load(Layout.empty(), is_heard: false)
   player.tab.press("p")
   expect player.text("#rate") == "+0" and not says_waiting(player)

@@ -1,11 +1,9 @@
-import json
 import random
 import test_tabs { css, wait }
 import ./plane/disk { Point }
 import ./player { Player }
 import ./rules/land { Plot }
 import ./rules/layout { Layout }
-import ./rules/reign { Reign }
 
 with test_tabs
 
@@ -105,7 +103,7 @@ test "whatever two fingers do that land within half a second, the game and its h
   player.tab.click("Canal")
   for plot in [4, 14] { player.click(plot) }
   player.tab.click("Undo")
-  saved = player.tab.stored(:local, "paddies")
+  saved = player.saved_text()
   for key in ["2", "3", "4", "5", "6", "7", "8", "8"] {
     player.tab.press(key)
     spots = List.filled_by(4, _ => Point.polar(0.7 * luck.float(), 6.3 * luck.float()))
@@ -131,7 +129,7 @@ test "whatever two fingers do that land within half a second, the game and its h
     player.move_finger(spots[3], finger: stays)
     player.tab.finger_up(finger: stays)
     if not leaves_early { player.tab.finger_up(finger: 3 - stays) }
-    expect player.changes(start) == [4] and player.tab.stored(:local, "paddies") == saved
+    expect player.changes(start) == [4] and player.saved_text() == saved
     player.tab.press("h")
     wait(600ms)
   }
@@ -200,9 +198,7 @@ test "what another tab builds between the two fingers stays, and only that" {
   player = Player()
   player.tab.click("Lane")
   player.drag_finger([15, 4])
-  var built = player.layout()
-  built.put(21, :granary)
-  player.load(built, is_heard: is_heard)
+  player.build_in_another_tab(21, :granary, is_heard: is_heard)
   player.put_finger(Point {}, finger: 2)
   expect player.changed_plots() == [21] and player.tab.is_disabled("Undo")
 }
@@ -213,7 +209,7 @@ test "two fingers bring nothing back from a game that another tab has ended" {
   player.click(4)
   player.tab.click("Clear")
   player.drag_finger([4, 14])
-  player.tab.store(:local, "paddies", json.encode(Reign { ..Reign(), era: 1 }), is_heard: false)
+  player.sleep_through_start_over()
   player.put_finger(Point {}, finger: 2)
   expect player.changed_plots() == [] and player.tab.is_disabled("Undo")
 }
@@ -222,13 +218,11 @@ test "if another tab spends a stroke's refund between the two fingers, the strok
   player = Player()
   player.tab.click("Clear")
   player.drag_finger([52, 126])
-  var reign = player.saved()
-  expect reign.buy_charter(:hazel, 50) is none
-  player.save(reign)
+  player.buy_in_another_tab(:hazel)
+  reign = player.saved()
   player.put_finger(Point {}, finger: 2)
   expect player.saved() == reign and player.tab.is_visible("Not enough rice")
-  reign.estate.earn(20)
-  player.save(reign)
+  player.earn_in_another_tab(20)
   player.tab.press("ctrl+z")
   expect player.changed_plots() == [] and player.text("#rice") == "0"
 }

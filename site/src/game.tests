@@ -1,22 +1,14 @@
-import json
 import test_tabs { wait }
 import ./player { Player }
 
 with test_tabs
-
-// A tab that's frozen, or in the back/forward cache, doesn't hear of another's saves.
-fn build_unheard(player: Player, plot: Plot) {
-  var built = player.layout()
-  built.put(plot, :granary)
-  player.load(built, is_heard: false)
-}
 
 test "Undo in a tab that slept doesn't erase what another built meanwhile" {
   player = Player()
   player.tab.click("Hedge")
   player.click(4)
   player.tab.hide()
-  build_unheard(player, 21)
+  player.build_in_another_tab(21, :granary, is_heard: false)
   player.tab.show()
   player.tab.press("ctrl+z")
   expect player.pieces([4, 21]) == [:hedge, :granary]
@@ -29,7 +21,7 @@ test "no keys in a tab that slept take away what another built" {
   player.tab.click("Hedge")
   for plot in [14, 4] { player.click(plot) }
   player.tab.press("ctrl+z")
-  build_unheard(player, 21)
+  player.build_in_another_tab(21, :granary, is_heard: false)
   player.hover(if keys[0] == "8" { 14 } else { 15 })
   for key in keys { player.tab.press(key) }
   expect player.pieces([21, 14, 4, 15]) == [:granary, :hedge, :meadow, :meadow]
@@ -40,7 +32,7 @@ test "Undo spares the work of another tab, even if rice has come in since it was
   player = Player()
   player.tab.click("Hedge")
   player.click(4)
-  build_unheard(player, 21)
+  player.build_in_another_tab(21, :granary, is_heard: false)
   player.tab.press("p")
   wait(4500ms)
   expect player.text("#rice") == "34"
@@ -53,17 +45,11 @@ test "a tab that slept through a start over brings no old rice to the new game" 
   player = Player()
   player.tab.press("p")
   wait(3500ms)
-  player.tab.store(:local, "paddies", json.encode(Reign { ..Reign(), era: 1 }), is_heard: false)
+  player.sleep_through_start_over()
   wait(2s)
   expect player.text("#rice") == "30"
   wait(3s)
   expect player.text("#rice") == "34"
-}
-
-fn buy_in_another_tab(player: Player, is_heard: Bool) {
-  var reign = player.saved()
-  expect reign.buy_charter(:hazel, 50) is none
-  player.save(reign, is_heard: is_heard)
 }
 
 test "an Undo or a Redo that the store can't pay for changes nothing, and works once it can" {
@@ -78,20 +64,19 @@ test "an Undo or a Redo that the store can't pay for changes nothing, and works 
     player.tab.click("Undo")
   }
 
-  buy_in_another_tab(player, is_heard)
-  var reign = player.saved()
+  player.buy_in_another_tab(:hazel, is_heard: is_heard)
+  reign = player.saved()
   for _ in 0..2 { player.tab.click(step) }
   expect player.tab.is_visible("Not enough rice") and player.saved() == reign
   expect player.tab.is_enabled("Undo") and player.tab.is_enabled("Redo") == (step == "Redo")
-  reign.estate.earn(20)
-  player.save(reign)
+  player.earn_in_another_tab(20)
   player.tab.click(step)
   expect player.layout() == Layout.starter() and player.text("#rice") == "0"
 }
 
 test "a save that's cut short is kept aside, unchanged, once the new game is saved" {
   var player = Player()
-  player.tab.store(:local, "paddies", `{"estate":`, is_heard: false)
+  player.save_text(`{"estate":`, is_heard: false)
   player.tab.reload()
   expect player.tab.is_visible("Your saved game couldn't be read, so this is a new one.")
   player.tab.press("p")

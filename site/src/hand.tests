@@ -1,5 +1,6 @@
 import random
 import test_tabs { css, wait }
+import ./interruptions { Interruption, interrupt }
 import ./plane/disk { Point }
 import ./plane/sight
 import ./player { Player, all_hedges }
@@ -217,7 +218,7 @@ test "nothing can be built in the wilds" {
 
 test "a damaged save starts a new game, and says so" {
   player = Player()
-  player.tab.store(:local, "paddies", `{"estate":{"layout":{"pieces":[]},"earned":5}}`)
+  player.save_text(`{"estate":{"layout":{"pieces":[]},"earned":5}}`)
   player.tab.reload()
   expect player.tab.is_visible("Your saved game couldn't be read, so this is a new one.")
   expect player.text("#rice") == "30"
@@ -409,8 +410,6 @@ test "a stroke doesn't go on behind the guide" {
   expect player.changed_plots() == []
 }
 
-type Interruption = wheel | arrow | glide | page_down | resize | guide | other_tool
-
 test "once anything has moved or hidden the land, a press does nothing more, even if it's put back" {
   set_time_limit(3m)
   interruption = each(Interruption.all)
@@ -422,30 +421,22 @@ test "once anything has moved or hidden the land, a press does nothing more, eve
   player.tab.pointer_down()
   player.hover(10)
   interrupt(player, interruption)
+  put_back(player, interruption)
   player.hover(2)
   player.tab.pointer_up()
   expect player.changes(all_hedges()) == [6, 10]
 }
 
-fn interrupt(player: Player, interruption: Interruption) {
-  match interruption {
-    :wheel => player.tab.scroll_by(css("#land"), 0.0, 50.0)
-    :arrow => player.tab.press("up")
-    :glide => player.tab.press("h")
-    :page_down => {
-      player.tab.press("pagedown")
-      wait(1s)
-      player.hover(0)
-      player.tab.press("pageup")
-      wait(1s)
-    }
-    :resize => {
-      player.tab.resize(600, 900)
-      player.hover(0)
-      leave_room_to_scroll(player)
-    }
-    :guide => for key in ["?", "escape"] { player.tab.press(key) }
-    :other_tool => for key in ["7", "8"] { player.tab.press(key) }
+// The mouse moves once before the land is back where it was.
+fn put_back(player: Player, interruption: Interruption) {
+  if interruption == :page_down {
+    wait(1s)
+    player.hover(0)
+    player.tab.press("pageup")
+    wait(1s)
+  } else if interruption == :resize {
+    player.hover(0)
+    leave_room_to_scroll(player)
   }
 }
 

@@ -142,10 +142,7 @@ fn in_hex(color: TestColor) -> Text { "#{color.r.hex(2)}{color.g.hex(2)}{color.b
 pub fn Player.text(self, selector: Str) -> Text { @tab.texts(css(selector)).join(" | ") }
 
 // The layout that the page has saved.
-pub fn Player.layout(self) -> Layout {
-  saved = @tab.stored(:local, "paddies") else return Layout.starter()
-  json.decode<Estate>(json.parse(saved).at("estate").json()).layout
-}
+pub fn Player.layout(self) -> Layout { @saved().estate.layout }
 
 pub fn Player.pieces(self, plots: [Plot]) -> List<Piece> {
   layout = @layout()
@@ -157,12 +154,47 @@ pub fn Player.load(self, layout: Layout, is_heard: Bool = true) {
   @save(Reign { estate: Estate(layout) }, is_heard: is_heard)
 }
 
+// A tab that's frozen, or in the back/forward cache, doesn't hear of another's saves.
 pub fn Player.save(self, reign: Reign, is_heard: Bool = true) {
-  @tab.store(:local, "paddies", json.encode(reign), is_heard: is_heard)
+  @save_text(json.encode(reign), is_heard: is_heard)
 }
 
-pub fn Player.saved(self) -> Reign {
-  json.decode<Reign>(@tab.stored(:local, "paddies") else return Reign())
+// For a save that today's game wouldn't write.
+pub fn Player.save_text(self, text: Str, is_heard: Bool = true) {
+  @tab.store(:local, "paddies", text, is_heard: is_heard)
+}
+
+pub fn Player.saved_text(self) -> Text? { @tab.stored(:local, "paddies") }
+
+pub fn Player.saved(self) -> Reign { json.decode<Reign>(@saved_text() else return Reign()) }
+
+pub fn Player.build_in_another_tab(self, plot: Plot, piece: Piece, is_heard: Bool = true) {
+  var layout = @layout()
+  layout.put(plot, piece)
+  @load(layout, is_heard: is_heard)
+}
+
+pub fn Player.earn_in_another_tab(self, sacks: Size) {
+  var reign = @saved()
+  reign.estate.earn(sacks)
+  @save(reign)
+}
+
+// This has to be the game's first charter.
+pub fn Player.buy_in_another_tab(self, town: Town, is_heard: Bool = true) {
+  var reign = @saved()
+  expect reign.buy_charter(town, 50) is none
+  @save(reign, is_heard: is_heard)
+}
+
+pub fn Player.sleep_through_start_over(self) { @save(Reign { ..Reign(), era: 1 }, is_heard: false) }
+
+pub fn Player.sleep_through_losing_clock(self) {
+  @tab.store(:local, "paddies-clock", `"another tab"`, is_heard: false)
+}
+
+pub fn Player.start_over(self) {
+  for label in ["How to play", "Start over", "Erase and start over"] { @tab.click(label) }
 }
 
 // Every plot has something to lose, so any use of Clear shows.

@@ -1,14 +1,14 @@
 // Strokes that run on at the rim, as a player sees them.
 import random
 import test_tabs { becomes_true, css, wait }
+import ./interruptions { Interruption, interrupt }
 import ./plane/disk { Point }
 import ./plane/placing
 import ./plane/sight
 import ./player { Player, all_hedges }
-import ./rules/estate { Estate }
 import ./rules/land { Plot }
 import ./rules/layout { Layout, is_spring }
-import ./rules/reign { Reign }
+import ./rules/samples { game_on }
 
 with test_tabs
 
@@ -36,13 +36,6 @@ fn drag_out(player: Player, plot: Plot, pointer: Pointer = :mouse, radius: F64 =
     player.tab.pointer_down()
     player.point(out_past(player, plot, radius: radius))
   }
-}
-
-fn with_sacks(layout: Layout, sacks: Size) -> Reign {
-  var estate = Estate(layout)
-  estate.pay(30)
-  estate.earn(sacks)
-  Reign { estate }
 }
 
 test "a lane runs on to the border, and is one step of Undo" {
@@ -99,7 +92,7 @@ test "a lane that runs on bridges canals and passes a hamlet" {
   player = holding("Lane")
   var start = Layout.starter()
   start.put(78, :hamlet)
-  player.save(with_sacks(start, 18))
+  player.save(game_on(start, 18))
   drag_out(player, 3)
   wait(10s)
   player.tab.pointer_up()
@@ -120,7 +113,7 @@ test "a hedge that runs on passes paddies and a spring" {
 
 test "a canal stops at the plot that the store can't pay for, and says so once" {
   player = holding("Canal")
-  player.save(with_sacks(Layout.starter(), 5))
+  player.save(game_on(Layout.starter(), 5))
   drag_out(player, 3)
   wait(3s)
   expect player.tab.count(css(".toast")) == 1
@@ -220,7 +213,7 @@ test "resting again slides nothing at the wilds, or while the store is still sho
   set_time_limit(2m)
   sacks: Size = each(4, 30)
   player = holding("Lane")
-  player.save(with_sacks(Layout.starter(), sacks))
+  player.save(game_on(Layout.starter(), sacks))
   drag_out(player, 4)
   wait(6s)
   stopped = player.view()
@@ -233,12 +226,10 @@ test "resting again slides nothing at the wilds, or while the store is still sho
 
 test "once there's rice, a stroke that ran short goes on when it rests again" {
   player = holding("Canal")
-  player.save(with_sacks(Layout.starter(), 5))
+  player.save(game_on(Layout.starter(), 5))
   drag_out(player, 3)
   wait(4s)
-  var reign = player.saved()
-  reign.estate.earn(10)
-  player.save(reign)
+  player.earn_in_another_tab(10)
   wait(2s)
   expect player.changed_plots() == [31, 78]
   player.point(out_past(player, 3, radius: 0.91))
@@ -288,8 +279,6 @@ test "a drag with Look or a building doesn't run on" {
   expect player.view() == dragged and player.changed_plots() == []
 }
 
-type Interruption = arrow | glide | page_down | resize | guide | other_tool
-
 test "whatever ends a stroke ends its slide, and resting again doesn't bring it back" {
   set_time_limit(3m)
   interruption = each(Interruption.all)
@@ -297,15 +286,7 @@ test "whatever ends a stroke ends its slide, and resting again doesn't bring it 
   player.tab.click("Lane")
   drag_out(player, 4)
   expect becomes_true(3s, () => player.pieces([94]) == [:lane])
-  match interruption {
-    :arrow => player.tab.press("up")
-    :glide => player.tab.press("h")
-    :page_down => player.tab.press("pagedown")
-    :resize => player.tab.resize(600, 900)
-    :guide => for key in ["?", "escape"] { player.tab.press(key) }
-    :other_tool => for key in ["7", "4"] { player.tab.press(key) }
-  }
-
+  interrupt(player, interruption)
   wait(2s)
   if interruption == :page_down { player.tab.press("pageup") }
   player.tab.resize(640, 900)

@@ -1,4 +1,3 @@
-import json
 import test_tabs { TestColor, css, role, wait }
 import ../plane/disk { Point }
 import ../player { Player }
@@ -9,7 +8,7 @@ with test_tabs
 
 test "the guide lists what has been found out, and keys do nothing behind it" {
   player = Player()
-  player.tab.store(:local, "paddies", json.encode(Reign { ..Reign(), fulfilled: 2 }))
+  player.save(Reign { ..Reign(), fulfilled: 2 })
   player.tab.press("?")
   player.tab.click(css("summary", text: "What you've found out"))
   expect player.tab.count(css(".lessons li")) == 2
@@ -51,18 +50,12 @@ test "a load from the old game isn't delivered after starting over" {
   player.tab.press("p")
   wait(3500ms)
   player.tab.press("p")
-  player.tab.click("How to play")
-  player.tab.click("Start over")
-  player.tab.click("Erase and start over")
+  player.start_over()
   player.tab.click("Resume")
   wait(2s)
   expect player.text("#rice") == "30"
   wait(2s)
   expect player.text("#rice") == "34"
-}
-
-fn erase_game(player: Player) {
-  for label in ["How to play", "Start over", "Erase and start over"] { player.tab.click(label) }
 }
 
 test "a load from the old game isn't delivered after starting over in another tab" {
@@ -71,7 +64,7 @@ test "a load from the old game isn't delivered after starting over in another ta
   first.tab.press("p")
   wait(10500ms)
   first.tab.hide()
-  erase_game(second)
+  second.start_over()
   first.tab.show()
   wait(2s)
   expect first.text("#rice") == "30"
@@ -86,7 +79,7 @@ test "in whichever tab it's asked for, a new game keeps nothing of the old, and 
   first.tab.press("p")
   wait(each(3500ms, 10500ms))
   first.tab.press("p")
-  erase_game(if each(true, false) { first } else { second })
+  if each(true, false) { first.start_over() } else { second.start_over() }
   expect first.tab.is_disabled("Undo") and first.tab.is_disabled("Redo")
   first.tab.click("Resume")
   wait(2s)

@@ -1,4 +1,3 @@
-import json
 import test_tabs { css }
 import ../player { Player }
 import ../rules/reign { Reign }
@@ -7,7 +6,7 @@ with test_tabs
 
 fn at_decree(fulfilled: Size) -> Player {
   player = Player()
-  player.tab.store(:local, "paddies", json.encode(Reign { ..Reign(), fulfilled }))
+  player.save(Reign { ..Reign(), fulfilled })
   player
 }
 

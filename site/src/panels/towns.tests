@@ -10,7 +10,7 @@ test "each town's button glides to its gate, and leaves the game as it was" {
   set_time_limit(2m)
   player = Player()
   player.load(long_lanes())
-  saved = player.tab.stored(:local, "paddies")
+  saved = player.saved_text()
   player.tab.click("Clear")
   player.tab.set_reduced_motion(true)
   for town in Town.all {
@@ -19,7 +19,7 @@ test "each town's button glides to its gate, and leaves the game as it was" {
       == "{town.label}'s {if town == :alder { "market" } else { "gate" }}"
   }
 
-  expect player.tab.stored(:local, "paddies") == saved
+  expect player.saved_text() == saved
 }
 
 test "on a phone the button brings the land into sight, and a second tap on that clears nothing" {
@@ -34,10 +34,10 @@ test "on a phone the button brings the land into sight, and a second tap on that
   expect player.changes(all_hedges()) == []
 }
 
-// Opens a game from its saved text, and leaves it running.
-fn opening(saved: Str) -> Player {
+// Opens a saved game, and leaves it running.
+fn opening(reign: Reign) -> Player {
   player = Player.unpaused()
-  player.tab.store(:local, "paddies", saved)
+  player.save(reign)
   player.tab.reload()
   player
 }
@@ -45,7 +45,9 @@ fn opening(saved: Str) -> Player {
 test "a save from before the towns has no charters, and earns as it did" {
   set_time_limit(2m)
   estate = json.encode(game_on(long_lanes(), 100).estate)
-  var player = opening("\{\"estate\":{estate},\"fulfilled\":0,\"era\":0}")
+  var player = Player.unpaused()
+  player.save_text("\{\"estate\":{estate},\"fulfilled\":0,\"era\":0}")
+  player.tab.reload()
   expect player.tab.texts(css(".offer")) == ["Buy for 50"; 8] and player.text("#rate") == "+27"
   wait(30s)
   expect player.text("#rice") == "112"
@@ -59,7 +61,7 @@ test "a save from before the towns has no charters, and earns as it did" {
 
 test "a chartered town takes its market's rice, and keeps it whatever becomes of the market" {
   set_time_limit(3m)
-  player = opening(json.encode(Reign { ..game_on(long_lanes(), 100), fulfilled: 8 }))
+  player = opening(Reign { ..game_on(long_lanes(), 100), fulfilled: 8 })
   for town in [Town.alder, :bamboo] { player.tab.click(offer(town)) }
   expect player.tab.is_visible("That takes 100 sacks of rice, and you have 50.")
   expect player.tab.texts(css(".offer")) == ["Buy for 100"; 7]
@@ -86,7 +88,7 @@ test "a chartered town takes its market's rice, and keeps it whatever becomes of
 
 test "once a town is fed, the rest of that load and all later ones go to the store" {
   set_time_limit(2m)
-  player = opening(json.encode(with_town(game_on(long_lanes(), 100), :alder, 299)))
+  player = opening(with_town(game_on(long_lanes(), 100), :alder, 299))
   wait(6s)
   expect player.text("#rice, #rate, .sacks, .rate") == "103 | +27 | Fed with 300"
   wait(9s)

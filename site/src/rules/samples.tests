@@ -35,7 +35,8 @@ pub fn paved(from_ring: Int = 1) -> Layout {
 
 pub fn game_on(layout: Layout, rice: Size) -> Reign {
   var estate = Estate(layout)
-  estate.earn(rice - estate.rice())
+  estate.pay(estate.rice())
+  estate.earn(rice)
   Reign { estate }
 }
 
