@@ -1,17 +1,15 @@
 import test_tabs { css, wait }
+import ./colors
 import ./plane/disk { Point }
 import ./player { Player }
 import ./rules/land { Plot }
 
 with test_tabs
 
-const lane_color = "#ecd9a5"
-const water_color = "#62b6d3"
-
 test "the starting lanes and canal are drawn on their plots" {
   player = Player()
-  expect player.color(20) == lane_color and player.color(29) == lane_color
-  expect player.color(3, x: 0.5) == water_color
+  expect player.color(20) == colors.lane and player.color(29) == colors.lane
+  expect player.color(3, x: 0.5) == colors.water
 }
 
 test "a click glides a plot to the middle, and the button glides back to the shrine" {
@@ -20,10 +18,10 @@ test "a click glides a plot to the middle, and the button glides back to the shr
   player.click(52)
   player.arrive(52)
   player.tab.hover(css("h1"))
-  expect player.text("#place") == "Ring 4" and player.color(52) == lane_color
+  expect player.text("#place") == "Ring 4" and player.color(52) == colors.lane
   player.tab.click("Glide to the shrine")
   player.arrive(0)
-  expect player.text("#place") == "Ring 0" and player.color(3) == water_color
+  expect player.text("#place") == "Ring 0" and player.color(3) == colors.water
 }
 
 test "the ground follows a drag, and stays put when the mouse is let go" {
@@ -35,7 +33,7 @@ test "the ground follows a drag, and stays put when the mouse is let go" {
   player.tab.pointer_up()
   player.camera.drag(from, to)
   player.hover(126)
-  expect player.text("#place") == "Ring 5" and player.color(52) == lane_color
+  expect player.text("#place") == "Ring 5" and player.color(52) == colors.lane
 }
 
 test "six quick steps from the shrine reach the border, and a seventh the wilds" {
@@ -85,7 +83,7 @@ test "the page fits each size of screen, with the disk and the tools in sight" {
       (player.tab.bounding_box(css("#land")), player.tab.bounding_box(css(".tool-list")))
     expect disk.width >= 300.0 and not disk.overlaps(tools)
     expect max(disk.y + disk.height, tools.y + tools.height) <= F64(height)
-    expect player.color(20) == lane_color
+    expect player.color(20) == colors.lane
   }
 }
 
@@ -101,8 +99,8 @@ test "a paddy is drawn dry until water reaches it, and has ducks once it's enclo
   player = Player()
   player.tab.click("Paddy")
   player.click(21)
-  expect player.color(21, x: 0.16, y: 0.16) == "#c2a274"
-  expect player.color(1, x: -0.78, y: 0.16) == "#8fcfc4"
+  expect player.color(21, x: 0.16, y: 0.16) == colors.dry_paddy
+  expect player.color(1, x: -0.78, y: 0.16) == colors.flooded_paddy
   player.click(4)
   expect not has_ducks(player, 4)
   player.tab.click("Hedge")
@@ -116,8 +114,8 @@ fn has_ducks(player: Player, plot: Plot) -> Bool {
   wait(200ms)
   for angle in 0..21 {
     way = Point.polar(0.5, 0.3 * F64(angle))
-    (x, y) = player.pixel(player.seen(plot, x: way.x, y: way.y))
-    if player.tab.color_at(css("#life"), x, y - 2.0).r == 255 { return true }
+    back = player.shifted(player.seen(plot, x: way.x, y: way.y), up: 2.0)
+    if colors.is_bright(player.life_color(back)) { return true }
   }
 
   false
@@ -126,7 +124,7 @@ fn has_ducks(player: Player, plot: Plot) -> Bool {
 test "a disk that opens 300 pixels wide is drawn true" {
   player = Player(width: 336, height: 700)
   expect player.tab.bounding_box(css("#land")).width == 300.0
-  expect player.color(20) == lane_color and player.color(3) == water_color
+  expect player.color(20) == colors.lane and player.color(3) == colors.water
 }
 
 test "both canvases match the disk pixel for pixel, on any screen and after it's turned" {

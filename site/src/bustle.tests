@@ -1,4 +1,5 @@
-import test_tabs { TestColor, css, wait }
+import test_tabs { css, wait }
+import ./colors
 import ./player { Player }
 
 with test_tabs
@@ -37,17 +38,15 @@ test "a nearer granary shortens the trip, and undoing it keeps the rice that cam
 test "a carrier is drawn on the plot that it has walked to" {
   set_time_limit(2m)
   player = Player()
-  (x, y) = player.pixel(player.seen(20))
   player.tab.point_at(css("#land"), 350.0, 600.0)
   wait(200ms)
-  expect player.tab.color_at(css("#life"), x, y).a == 0
+  expect player.life_color(player.seen(20)) == colors.blank
   player.tab.press("p")
 
   // The first step begins after a second, and ends after two.
   wait(1500ms)
-  expect player.tab.color_at(css("#life"), x, y).a == 0
+  expect player.life_color(player.seen(20)) == colors.blank
   player.tab.set_frame_rate(30)
-  coat = TestColor { r: 44, g: 74, b: 138, a: 255 }
   wait(480ms)
-  expect player.tab.color_at(css("#life"), x, y) == coat
+  expect player.life_color(player.seen(20)) == colors.indigo
 }

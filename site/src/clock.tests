@@ -1,5 +1,6 @@
 import random
-import test_tabs { TestColor, css, open_blank_tab, wait }
+import test_tabs { css, open_blank_tab, wait }
+import ./colors
 import ./player { Player }
 import ./rules/layout { Layout }
 
@@ -155,10 +156,9 @@ test "a waiting tab's carriers stand still" {
   wait(1980ms)
   _ = Player.unpaused()
   a.tab.set_frame_rate(5)
-  (x, y) = a.pixel(a.seen(20))
   for _ in 0..3 {
     wait(1200ms)
-    expect a.tab.color_at(css("#life"), x, y) == TestColor { r: 44, g: 74, b: 138, a: 255 }
+    expect a.life_color(a.seen(20)) == colors.indigo
   }
 }
 

@@ -1,5 +1,6 @@
 import random
 import test_tabs { css, wait }
+import ./colors
 import ./interruptions { Interruption, interrupt }
 import ./plane/disk { Point }
 import ./plane/sight
@@ -13,9 +14,9 @@ test "a click lays a piece, which is paid for, drawn, and still there after a re
   player = Player()
   player.tab.click("Canal")
   player.click(4)
-  expect player.text("#rice") == "28" and player.color(4) == "#62b6d3"
+  expect player.text("#rice") == "28" and player.color(4) == colors.water
   player.tab.reload()
-  expect player.text("#rice") == "28" and player.color(4) == "#62b6d3"
+  expect player.text("#rice") == "28" and player.color(4) == colors.water
 }
 
 test "each tool lays the piece that it's named for, at the price on its button" {
@@ -35,7 +36,7 @@ test "a drag with a building moves the view, and lays nothing" {
   player.tab.click("Hamlet")
   player.drag([21, 4])
   player.camera.drag(player.seen(21), player.seen(4))
-  expect player.layout() == Layout.starter() and player.color(52) == "#ecd9a5"
+  expect player.layout() == Layout.starter() and player.color(52) == colors.lane
 }
 
 test "a stroke lays what it can afford, and says that the rice ran out" {
@@ -123,7 +124,7 @@ test "a right click glides and lays nothing" {
   player.hover(52)
   player.tab.right_click(css("#land"))
   player.arrive(52)
-  expect player.layout() == Layout.starter() and player.color(52) == "#ecd9a5"
+  expect player.layout() == Layout.starter() and player.color(52) == colors.lane
 }
 
 test "two fingers move the view and lay nothing" {
@@ -198,7 +199,7 @@ test "play goes on when the browser's storage is full" {
   player.tab.click("Canal")
   player.click(14)
   player.click(4)
-  expect player.text("#rice") == "26" and player.color(4) == "#62b6d3"
+  expect player.text("#rice") == "26" and player.color(4) == colors.water
 }
 
 test "Enter uses the tool on the outlined plot, when that's the one under the mouse" {
@@ -272,7 +273,7 @@ test "a press during a glide stops it, and works on the plot that was pressed" {
   player.tab.pointer_up()
   var wanted = Layout.starter()
   wanted.put(1, :meadow)
-  expect player.layout() == wanted and player.color(52) == "#ecd9a5"
+  expect player.layout() == wanted and player.color(52) == colors.lane
 }
 
 test "a click that slips over a side works on the plot that was pressed" {

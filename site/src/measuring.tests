@@ -1,4 +1,5 @@
-import test_tabs { TestColor, css, wait }
+import test_tabs { wait }
+import ./colors
 import ./player { Player }
 import ./rules/layout { Layout }
 import ./rules/towns { Town }
@@ -18,8 +19,7 @@ test "the cord follows the mouse until its second peg is in" {
 
   // The cord's middle label is on the shrine.
   wait(200ms)
-  (x, y) = player.pixel(player.seen(0))
-  expect player.tab.color_at(css("#life"), x - 7.0, y) == TestColor { r: 44, g: 74, b: 138, a: 255 }
+  expect player.life_color(player.shifted(player.seen(0), right: -7.0)) == colors.indigo
   expect player.layout() == Layout.starter()
 }
 

@@ -1,6 +1,7 @@
 // Helpers that play the page as a person would.
 import json
-import test_tabs { BrowserTab, TestColor, css, open_blank_tab, wait }
+import test_tabs { BrowserTab, css, open_blank_tab, wait }
+import ./colors
 import ./plane/camera { Camera }
 import ./plane/disk { Point }
 import ./plane/placing
@@ -122,22 +123,28 @@ pub fn Player.view(self) -> Text { "{@tab.bounding_boxes(css(".sign"))}" }
 // The color of the landscape at a point of a plot, as in "#4fa8c9".
 pub fn Player.color(self, plot: Plot, x: F64 = 0.0, y: F64 = 0.0) -> Text {
   wait(200ms)
-  (across, down) = @pixel(@seen(plot, x: x, y: y))
-  in_hex(@tab.color_at(css("#landscape"), across, down))
+  @landscape_color(@seen(plot, x: x, y: y))
+}
+
+// These two read a canvas as it is now, with no wait for the next frame.
+pub fn Player.landscape_color(self, seen: Point) -> Text { @color_on("#landscape", seen) }
+pub fn Player.life_color(self, seen: Point) -> Text { @color_on("#life", seen) }
+
+fn Player.color_on(self, canvas: Str, seen: Point) -> Text {
+  (x, y) = @pixel(seen)
+  colors.in_hex(@tab.color_at(css(canvas), x, y))
 }
 
 // Whether anything above the landscape has this color, on the way between two plots' centers.
 pub fn Player.sees_between(self, from: Plot, to: Plot, wanted: Str) -> Bool {
   wait(200ms)
   for part in 0..=24 {
-    (across, down) = @pixel(disk.between(@seen(from), @seen(to), F64(part) / 24.0))
-    if in_hex(@tab.color_at(css("#life"), across, down)) == wanted { return true }
+    seen = disk.between(@seen(from), @seen(to), F64(part) / 24.0)
+    if @life_color(seen).starts_with(wanted) { return true }
   }
 
   false
 }
-
-fn in_hex(color: TestColor) -> Text { "#{color.r.hex(2)}{color.g.hex(2)}{color.b.hex(2)}" }
 
 pub fn Player.text(self, selector: Str) -> Text { @tab.texts(css(selector)).join(" | ") }
 

@@ -1,4 +1,5 @@
-import test_tabs { css, wait }
+import test_tabs { wait }
+import ../colors
 import ../player { Player }
 import ../rules/samples { all_fed, paved }
 
@@ -6,8 +7,7 @@ with test_tabs
 
 fn is_dusk(player: Player) -> Bool {
   wait(200ms)
-  (x, y) = player.pixel(player.seen(0))
-  player.tab.color_at(css("#life"), x, y).a > 100
+  colors.opacity(player.life_color(player.seen(0))) > 100
 }
 
 test "the festival is drawn just while it lasts, and play goes on" {

@@ -1,4 +1,5 @@
-import test_tabs { TestColor, css, wait }
+import test_tabs { css, wait }
+import ../colors
 import ../plane/disk
 import ../player { Player }
 import ../rules/reign { Reign }
@@ -20,13 +21,12 @@ test "the chart gives the gap at each step, and follows the lanes as they change
 
 test "the thread's label is midway between the two carriers" {
   player = Player()
-  (x, y) = player.pixel(disk.between(player.seen(20), player.seen(29), 0.5))
+  midway = disk.between(player.seen(20), player.seen(29), 0.5)
   player.hover(0)
   player.tab.set_frame_rate(20)
   player.tab.press("p")
   wait(2100ms)
-  expect player.tab.color_at(css("#life"), x - 43.0, y)
-    == TestColor { r: 200, g: 69, b: 47, a: 255 }
+  expect player.life_color(player.shifted(midway, right: -43.0)) == colors.vermilion
 }
 
 test "all of Twin lanes is in sight at 1280 by 800, until the sixth decree has been paid" {

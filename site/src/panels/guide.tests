@@ -1,4 +1,5 @@
-import test_tabs { TestColor, css, role, wait }
+import test_tabs { css, role, wait }
+import ../colors
 import ../plane/disk { Point }
 import ../player { Player }
 import ../rules/layout { Layout }
@@ -92,6 +93,5 @@ test "far from home, a sign on the rim points to the shrine" {
   player = Player()
   for _ in 0..4 { player.tab.scroll_by(css("#land"), 0.0, -170.0) }
   wait(200ms)
-  (x, y) = player.pixel(Point { y: -0.96 })
-  expect player.tab.color_at(css("#life"), x, y) == TestColor { r: 200, g: 69, b: 47, a: 255 }
+  expect player.life_color(Point { y: -0.96 }) == colors.vermilion
 }

@@ -1,4 +1,5 @@
 import test_tabs { css }
+import ../colors
 import ../player { Player }
 import ../rules/layout { Layout }
 import ../rules/samples
@@ -48,9 +49,9 @@ test "a market's road is reported and dotted, just while the market is outlined"
   player.hover(296)
   expect player.text("#piece") == "Alder's market"
   expect player.text("#report").ends_with("The nearest market by road is Bamboo's, 10 steps away.")
-  expect player.sees_between(6, 10, "#7a2f5f") and not player.sees_between(10, 29, "#7a2f5f")
+  expect player.sees_between(6, 10, colors.plum) and not player.sees_between(10, 29, colors.plum)
   player.hover(126)
-  expect not player.sees_between(6, 10, "#7a2f5f")
+  expect not player.sees_between(6, 10, colors.plum)
 }
 
 test "a village shares an odd harvest as evenly as it can" {
