@@ -69,7 +69,7 @@ commands.stet caught by check
 a key that glides undoes a stroke
 commands.stet caught by hand.tests
 - viewpoint.glide_to_plot(land.shrine)
-+ { viewpoint.glide_to_plot(land.shrine); game.undo_stroke() }
++ { viewpoint.glide_to_plot(land.shrine); history.undo_stroke() }
 
 dragging with the right button uses the tool
 hand.stet caught by prove
@@ -127,14 +127,14 @@ app.stet caught by fingers.tests
 + on.pointerleave={outline.follow_middle()}
 
 taking a stroke back loses Redo
-game.stet caught by fingers.tests
-- @history = mark.history
-+ @history.clear()
+history.stet caught by fingers.tests
+- { @strokes = its_strokes } else
++ { @strokes.clear() } else
 
 carriers walk on a stroke that may be taken back
 bustle.stet caught by fingers.tests
-- if fingers.may_be_joined(now)
-+ if fingers.may_be_joined(now + 500.0)
+- fingers.settled_survey(now)
++ fingers.settled_survey(now + 500.0)
 
 # Running on at the rim.
 
@@ -151,7 +151,7 @@ aim.stet caught by prove
 a slide begins a new step of Undo
 presses.stet caught by check
 - if is_starting and
-+ if is_starting { game.begin_stroke() } else if
++ if is_starting { history.begin_stroke() } else if
 
 a slide starts on a plot that can't be paid for
 presses.stet caught by sliding.tests
@@ -277,7 +277,7 @@ rules/decrees.stet caught by rules/decrees.tests
 + | "plots"       | 61
 
 Undo in one tab erases another's work
-game.stet caught by hand.tests
+history.stet caught by hand.tests
 - pub live can_undo = @is_as_left and
 + pub live can_undo =
 
@@ -287,9 +287,9 @@ game.stet caught by game.tests
 + if @rice < 0 { @slot.read_again() }
 
 another tab's rice wipes out Undo
-game.stet caught by hand.tests
-- @own_layout == @layout and
-+ @own_layout == @layout and @rice <= 30 and
+history.stet caught by hand.tests
+- @own_layout == game.layout and
++ @own_layout == game.layout and game.rice <= 30 and
 
 two uses of Enter are undone together
 hand.stet caught by hand.tests
@@ -324,7 +324,7 @@ panels/towns.stet caught by charters.tests
 + max(@price_pressed.take() else 0, game.ledger.price())
 
 an Undo that's refused is used up
-game.stet caught by game.tests
+history.stet caught by game.tests
 - return toasts.show("Not enough rice"
 + toasts.show("Not enough rice"
 

@@ -3,6 +3,7 @@ import widgets/toasts
 import widgets/tooltips
 import ./aim { Aim, Vantage }
 import ./board { Board }
+import ./bookmark
 import ./bustle
 import ./buttons
 import ./charters
@@ -11,6 +12,7 @@ import ./commands
 import ./fingers
 import ./game
 import ./hand
+import ./history
 import ./outline
 import ./panels/corners { Corners }
 import ./panels/drift { Drift }
@@ -40,14 +42,14 @@ import ./work
 // What's built changes only by a tool, by Undo or Redo, by a second finger that takes a stroke
 // back, or by starting over after a yes. The clock stores only its own two keys.
 claim never uses Storage.set except [
-  game.lay,
-  game.clear,
+  history.lay,
+  history.clear,
   game.receive,
   game.take_reward,
   game.buy_charter,
-  game.undo_stroke,
-  game.redo_stroke,
-  game.return_to_bookmark,
+  history.undo_stroke,
+  history.redo_stroke,
+  bookmark.go_back,
   game.start_over,
   clock.take_over,
   clock.give_up,
@@ -55,8 +57,8 @@ claim never uses Storage.set except [
 ]
 
 claim never uses Layout.put except [work.use_on, Layout.starter]
-claim never uses Estate.restore except [game.undo_stroke, game.redo_stroke, game.return_to_bookmark]
-claim before game.return_to_bookmark() { fingers.may_be_joined returned true }
+claim never uses Estate.restore except [history.undo_stroke, history.redo_stroke, bookmark.go_back]
+claim before bookmark.go_back() { fingers.may_be_joined returned true }
 claim before game.start_over() { dialog.confirm returned true }
 
 // A tool works only on a plot that was aimed at: the outlined one for Enter, or one from an aim.

@@ -55,9 +55,7 @@ task keep_time {
 
 fn beat(now: F64) {
   if not clock.is_still_ours() { return }
-
-  // Nobody may lose a load to a stroke that a second finger could still take back.
-  survey = if fingers.may_be_joined(now) { game.survey_at_bookmark() } else { game.survey }
+  survey = fingers.settled_survey(now)
   @traffic = clock.traffic()
   arrived = @traffic.advance(survey)
   clock.keep_traffic(@traffic)

@@ -22,8 +22,7 @@ pub fn explain_if_gone(town: Town) {
 }
 
 pub fn buy(town: Town, shown: Size, now: F64) {
-  // A second finger has to be able to take its stroke back.
-  reserved = if fingers.may_be_joined(now) { game.refund_since_bookmark() } else { 0 }
+  reserved = fingers.reserved_rice(now)
   if game.buy_charter(town, shown, reserved) is some(refusal) { complain(town, refusal, reserved) }
   note_offers()
 }

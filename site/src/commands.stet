@@ -1,8 +1,8 @@
 // The keyboard's commands.
 import widgets/shortcuts { Command }
 import ./bustle
-import ./game
 import ./hand
+import ./history
 import ./outline
 import ./panels/guide
 import ./plane/disk { Point }
@@ -49,7 +49,7 @@ table leads_to_enter(chosen: Action) -> Bool {
 }
 
 pub fn run(chosen: Action) {
-  claim never uses Storage except [game.undo_stroke, game.redo_stroke]
+  claim never uses Storage except [history.undo_stroke, history.redo_stroke]
 
   match chosen {
     :step(x, y) => {
@@ -58,8 +58,8 @@ pub fn run(chosen: Action) {
     }
     :go_home => viewpoint.glide_to_plot(land.shrine)
     :choose(tool) => hand.choose(tool)
-    :undo => game.undo_stroke()
-    :redo => game.redo_stroke()
+    :undo => history.undo_stroke()
+    :redo => history.redo_stroke()
     :pause => bustle.toggle_pause()
     :help => guide.open()
   }

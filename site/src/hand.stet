@@ -9,7 +9,7 @@
 import extra/gestures
 import ./aim { Aim }
 import ./buttons { Buttons }
-import ./game
+import ./history
 import ./measuring
 import ./outline
 import ./pointing { is_too_small, lens_of, present_vantage, seen_at, target_at, vantage_of }
@@ -68,12 +68,12 @@ pub fn press(event: PointerEvent) {
   pressed = target_at(lens_of(event), seen_at(event)) else return
   viewpoint.stop_gliding()
   @state = :pressing(Press(event.id, Aim(@tool, vantage_of(event), pressed)))
-  game.begin_stroke()
+  history.begin_stroke()
 }
 
 pub fn move(event: PointerEvent) {
   claim never uses outline.settled_plot
-  claim never uses game.begin_stroke
+  claim never uses history.begin_stroke
   claim any buttons.during(_) returned down { note_buttons(_, down) called }
 
   if event.touch { outline.follow_middle() } else { outline.follow_mouse(seen_at(event)) }
@@ -157,6 +157,6 @@ pub fn use_on_outlined() {
 fn use_once(used: Tool, target: Plot) {
   // Enter doesn't cut a stroke that's under way into two steps of Undo.
   is_mid_stroke = @state is :pressing(press) and press.aim.vantage == present_vantage()
-  if not is_mid_stroke { game.begin_stroke() }
+  if not is_mid_stroke { history.begin_stroke() }
   if work.use_on(used, target) is some(refusal) { work.complain(used, refusal) }
 }

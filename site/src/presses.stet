@@ -1,7 +1,7 @@
 // One press of a tool on the land: the stroke that it drags out, and the slide that runs that on.
 import extra/gestures { Motion }
 import ./aim { Aim, Vantage }
-import ./game
+import ./history
 import ./outline
 import ./plane/disk { Point }
 import ./pointing { present_vantage, seen_at, target_at, vantage_of }
@@ -40,7 +40,7 @@ pub fn Press.follow(edit self, event: PointerEvent, motion: Motion) {
 // Slides the land as far as is due in the frame at this time.
 pub fn Press.advance(edit self, time: F64) {
   claim never uses outline.settled_plot
-  claim never uses game.begin_stroke
+  claim never uses history.begin_stroke
 
   var run_on = copy @run_on else return
   is_starting = not run_on.is_sliding()

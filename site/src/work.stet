@@ -1,14 +1,15 @@
 // What a tool does to a plot, and what's said when it can't.
 import widgets/toasts
 import ./game
+import ./history
 import ./measuring
 import ./rules/estate { Refusal }
 import ./rules/land { Plot }
 import ./tools { Tool }
 
 pub fn use_on(tool: Tool, target: Plot) -> Refusal? {
-  if tool.piece is some(piece) { return game.lay(target, piece) }
-  if tool == :clear { game.clear(target) }
+  if tool.piece is some(piece) { return history.lay(target, piece) }
+  if tool == :clear { history.clear(target) }
   if tool == :measure { measuring.peg(target) }
   none
 }

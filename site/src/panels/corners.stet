@@ -2,17 +2,17 @@
 import icons { Icon }
 import ../bustle
 import ../commands { Action }
-import ../game
+import ../history
 
 pub view Corners() {
   <div class="corner top right">
     <Round label="How to play" does={:help}><Icon name={icons.circle_question_mark}/></Round>
   </div>
   <div class="corner bottom left">
-    <Round label="Undo" does={:undo} disabled={not game.can_undo}>
+    <Round label="Undo" does={:undo} disabled={not history.can_undo}>
       <Icon name={icons.undo_2}/>
     </Round>
-    <Round label="Redo" does={:redo} disabled={not game.can_redo}>
+    <Round label="Redo" does={:redo} disabled={not history.can_redo}>
       <Icon name={icons.redo_2}/>
     </Round>
   </div>
