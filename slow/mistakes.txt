@@ -319,9 +319,14 @@ rules/reign.stet caught by prove
 + smallest_farm = 39
 
 a press is held to the price that's drawn after it
-panels/towns.stet caught by charters.tests
-- @price_pressed.take() else charters.price_in_sight
+charters.stet caught by charters.tests
+- @price_pressed.take() else @in_sight.price()
 + max(@price_pressed.take() else 0, game.ledger.price())
+
+the price is noted after the tab has caught up
+app.stet caught by charters.tests
+- charters.note_offers_on_use()
++ clock.take_over_on_use(); charters.note_offers_on_use()
 
 an Undo that's refused is used up
 history.stet caught by game.tests

@@ -129,6 +129,12 @@ spec fn was_slid(camera: Camera) -> Bool {
   any Aim.slide(_, _, _, _) returned slid { identical(slid, some(camera)) }
 }
 
+// Listeners run in the order that they're added. The top of charters.stet says why that matters.
+task listen_for_use {
+  charters.note_offers_on_use()
+  clock.take_over_on_use()
+}
+
 view Page() {
   // There's room in sight for only one of the two, and a decree is about the twin lanes.
   live leads_with_lanes = game.fulfilled <= Int(Decree.lanes)

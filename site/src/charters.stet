@@ -1,4 +1,13 @@
 // Buying a town's charter, at the price that the player saw.
+//
+// A tab that slept shows old prices, and catches up as soon as it's used. So a press is heard in
+// this order, and the page may be redrawn between any two steps:
+// 1. `note_offers`, on the window, keeps the ledger that was in sight.
+// 2. The clock's listener, which app.stet adds after that one, takes the clock and reads the save.
+// 3. The button keeps the price from step 1, since another tab may raise it before the click. If
+//    step 2 took the button away, its row calls `explain_if_gone`.
+// 4. The click asks for that price, and the sale is refused if it's no longer right.
+import browser
 import widgets/toasts
 import ./fingers
 import ./game
@@ -6,22 +15,35 @@ import ./rules/ledger { Ledger }
 import ./rules/reign { NoSale, Reign, smallest_farm }
 import ./rules/towns { Town }
 
-// A tab that slept catches up as soon as it's used, and redraws its prices before a button hears
-// the press. This is what it showed just before that.
 var in_sight = Ledger()
 
-pub live price_in_sight = @in_sight.price()
+pub fn note_offers_on_use() {
+  window.on_pointerdown(_ => note_offers(), capture: true)
+  window.on_keydown(_ => note_offers(), capture: true)
 
-pub fn note_offers() { @in_sight = game.ledger }
+  // A screen reader may only click. A pointer's click was aimed at what showed when it went down.
+  window.on_click(event => if event.detail <= 0 { note_offers() }, capture: true)
+}
 
-// Catching up may take away the button that was pressed, which then gets no click.
+fn note_offers() { @in_sight = game.ledger }
+
+// The press of one town's button.
+pub helper sale(town: Town) {
+  var price_pressed: Size? = none
+
+  pub fn press() { @price_pressed = @in_sight.price() }
+  pub fn cancel() { @price_pressed = none }
+  pub fn click(now: F64) { buy(town, @price_pressed.take() else @in_sight.price(), now) }
+}
+
+// A button that has gone gets no click.
 pub fn explain_if_gone(town: Town) {
   if game.ledger.has_charter(town) and not @in_sight.has_charter(town) {
     complain(town, :already_bought, 0)
   }
 }
 
-pub fn buy(town: Town, shown: Size, now: F64) {
+fn buy(town: Town, shown: Size, now: F64) {
   reserved = fingers.reserved_rice(now)
   if game.buy_charter(town, shown, reserved) is some(refusal) { complain(town, refusal, reserved) }
   note_offers()

@@ -5,7 +5,6 @@ import browser
 import json { Json }
 import page
 import storage
-import ./charters
 import ./game
 import ./rules/carriers { Traffic }
 
@@ -35,14 +34,11 @@ pub fn take_over() {
   game.read_again()
 }
 
-fn hear_use() {
-  charters.note_offers()
-  take_over()
-}
-
-// What a pointer's click was aimed at is what showed when it went down.
-fn hear_click(follows_press: Bool) {
-  if follows_press { take_over() } else { hear_use() }
+// These are captured, since a dialog keeps its keys to itself. A screen reader may only click.
+pub fn take_over_on_use() {
+  window.on_pointerdown(_ => take_over(), capture: true)
+  window.on_click(_ => take_over(), capture: true)
+  window.on_keydown(_ => take_over(), capture: true)
 }
 
 pub fn give_up() {
@@ -56,15 +52,10 @@ pub fn traffic() -> Traffic {
 
 pub fn keep_traffic(traffic: Traffic) { @underway.set(Underway { era: game.era, traffic }) }
 
-task follow_the_player {
+task follow_the_tab {
   // With no tab to take over from, as after a reload, the carriers start from home.
   if @holder.value == nobody { keep_traffic(Traffic()) }
   take_over()
-
-  // These are captured, since a dialog keeps its keys to itself. A screen reader may only click.
-  window.on_pointerdown(_ => hear_use(), capture: true)
-  window.on_click(event => hear_click(event.detail > 0), capture: true)
-  window.on_keydown(_ => hear_use(), capture: true)
   document.on_visibilitychange(_ => if Window.is_visible() { take_over() })
   window.on_pagehide(_ => give_up())
 }

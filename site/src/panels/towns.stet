@@ -57,23 +57,17 @@ view Row(town: Town) {
 
 view Offer(town: Town) {
   live price = game.ledger.price().with_commas()
-
-  // The price may change between a press and its click. A screen reader's click has no press.
-  var price_pressed: Size? = none
+  live sale = charters.sale(town)
 
   <button
     class="offer small"
     class.too-dear={game.ledger.price() > game.rice}
     aria-label="Buy for {@price}: {town.label}'s charter"
-    on.pointerdown={@price_pressed = charters.price_in_sight}
-    on.keydown={if not event.repeat { @price_pressed = charters.price_in_sight }}
-    on.pointercancel={@price_pressed = none}
-    on.blur={@price_pressed = none}
-    on.click={charters.buy(
-      town,
-      @price_pressed.take() else charters.price_in_sight,
-      event.time_stamp,
-    )}
+    on.pointerdown={@sale.press()}
+    on.keydown={if not event.repeat { @sale.press() }}
+    on.pointercancel={@sale.cancel()}
+    on.blur={@sale.cancel()}
+    on.click={@sale.click(event.time_stamp)}
   >
     "Buy for {@price}"
   </button>
