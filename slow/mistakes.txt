@@ -24,12 +24,12 @@ rules/twins.stet caught by rules/twins.tests
 + Int(twins.widest_gap())
 
 a dry paddy is drawn flooded
-draw/ground.stet caught by app.tests
+draw/ground.stet caught by board.tests
 - if is_flooded { paddy_water } else { dry_mud }
 + if is_flooded or plot > 0 { paddy_water } else { dry_mud }
 
 ducks aren't drawn
-board.stet caught by app.tests
+board.stet caught by board.tests
 - life.paint_ducks(easel, game.survey, bustle.beats)
 + if bustle.beats < 0.0 { life.paint_ducks(easel, game.survey, bustle.beats) }
 
@@ -67,7 +67,7 @@ commands.stet caught by check
 + { viewpoint.glide_to_plot(land.shrine); hand.use_on_outlined() }
 
 a key that glides undoes a stroke
-commands.stet caught by hand.tests
+commands.stet caught by roaming.tests
 - viewpoint.glide_to_plot(land.shrine)
 + { viewpoint.glide_to_plot(land.shrine); history.undo_stroke() }
 
@@ -102,12 +102,12 @@ panels/guide.stet caught by prove
 + if @is_open and not await dialog.confirm(
 
 a click that glides isn't remembered
-roaming.stet caught by hand.tests
+roaming.stet caught by roaming.tests
 - @glided_at = event.time_stamp
 + @glided_at = none
 
 a quick stroke jumps to its end
-pointing.stet caught by hand.tests
+pointing.stet caught by presses.tests
 - in reverse 0..pixels
 + in reverse 0..1
 
@@ -245,7 +245,7 @@ bustle.stet caught by bustle.tests
 + game.receive(@deliveries); game.receive(@deliveries)
 
 carriers keep their loads after starting over
-clock.stet caught by panels/guide.tests
+clock.stet caught by game.tests
 - .era == game.era
 + .era <= game.era
 
@@ -262,7 +262,7 @@ rules/layout.stet caught by prove
 + :lane   | :canal or :paddy => :bridge
 
 the Hamlet tool lays a granary
-tools.stet caught by hand.tests
+tools.stet caught by work.tests
 - | :hamlet
 + | :granary
 
@@ -277,17 +277,17 @@ rules/decrees.stet caught by rules/decrees.tests
 + | "plots"       | 61
 
 Undo in one tab erases another's work
-history.stet caught by hand.tests
+history.stet caught by history.tests
 - pub live can_undo = @is_as_left and
 + pub live can_undo =
 
 Undo in a tab that slept erases another's work
-game.stet caught by game.tests
+game.stet caught by history.tests
 - @slot.read_again()
 + if @rice < 0 { @slot.read_again() }
 
 another tab's rice wipes out Undo
-history.stet caught by hand.tests
+history.stet caught by history.tests
 - @own_layout == game.layout and
 + @own_layout == game.layout and game.rice <= 30 and
 
@@ -297,7 +297,7 @@ hand.stet caught by hand.tests
 + some(target) => if work.use_on(@tool, target) is some(refusal) { work.complain(@tool, refusal) }
 
 a stroke doesn't say that the rice has run out
-presses.stet caught by hand.tests
+presses.stet caught by presses.tests
 - if not @has_complained
 + if @has_complained
 
@@ -329,7 +329,7 @@ app.stet caught by charters.tests
 + clock.take_over_on_use(); charters.note_offers_on_use()
 
 an Undo that's refused is used up
-history.stet caught by game.tests
+history.stet caught by history.tests
 - return toasts.show("Not enough rice"
 + toasts.show("Not enough rice"
 

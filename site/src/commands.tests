@@ -1,4 +1,4 @@
-import test_tabs { css }
+import test_tabs { css, wait }
 import ./player { Player }
 
 with test_tabs
@@ -21,4 +21,22 @@ test "after any key that takes up a tool or moves the view, Enter goes to the la
     player.tab.press_in("How to play", key)
     expect player.tab.is_focused(css("#land"))
   }
+}
+
+test "six quick steps from the shrine reach the border, and a seventh the wilds" {
+  set_time_limit(2m)
+  var player = Player()
+  player.tab.press("h")
+  for _ in 0..6 { player.tab.press("up") }
+  wait(2s)
+  expect player.text("#place") == "Ring 6"
+  player.tab.press("up")
+  wait(2s)
+  expect player.text("#place") == "Beyond the border"
+}
+
+test "the keyboard alone can build, even before a glide has ended" {
+  player = Player()
+  for key in ["4", "h", "right", "down", "enter"] { player.tab.press(key) }
+  expect player.text("#rice") == "29"
 }

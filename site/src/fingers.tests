@@ -226,3 +226,16 @@ test "if another tab spends a stroke's refund between the two fingers, the strok
   player.tab.press("ctrl+z")
   expect player.changed_plots() == [] and player.text("#rice") == "0"
 }
+
+test "two fingers move the view and lay nothing" {
+  player = Player()
+  player.tab.click("Clear")
+  (first, second) = (Point { x: -0.15 }, Point { x: 0.15 })
+  player.put_finger(first)
+  player.put_finger(second, finger: 2)
+  player.move_finger(player.shifted(first, up: 170.0))
+  player.move_finger(player.shifted(second, up: 170.0), finger: 2)
+  player.tab.finger_up()
+  player.tab.finger_up(finger: 2)
+  expect player.layout() == Layout.starter() and player.text("#place") == "Ring 0"
+}

@@ -1,43 +1,37 @@
 import test_tabs { wait }
 import ./player { Player }
+import ./colors
 
 with test_tabs
 
-test "Undo in a tab that slept doesn't erase what another built meanwhile" {
-  player = Player()
-  player.tab.click("Hedge")
-  player.click(4)
-  player.tab.hide()
-  player.build_in_another_tab(21, :granary, is_heard: false)
-  player.tab.show()
-  player.tab.press("ctrl+z")
-  expect player.pieces([4, 21]) == [:hedge, :granary]
-}
-
-test "no keys in a tab that slept take away what another built" {
-  set_time_limit(2m)
-  keys = each(["ctrl+z"], ["ctrl+shift+z"], ["7", "enter", "ctrl+z"], ["8", "enter", "ctrl+z"])
-  player = Player()
-  player.tab.click("Hedge")
-  for plot in [14, 4] { player.click(plot) }
-  player.tab.press("ctrl+z")
-  player.build_in_another_tab(21, :granary, is_heard: false)
-  player.hover(if keys[0] == "8" { 14 } else { 15 })
-  for key in keys { player.tab.press(key) }
-  expect player.pieces([21, 14, 4, 15]) == [:granary, :hedge, :meadow, :meadow]
-}
-
-test "Undo spares the work of another tab, even if rice has come in since it was missed" {
-  set_time_limit(2m)
-  player = Player()
-  player.tab.click("Hedge")
-  player.click(4)
-  player.build_in_another_tab(21, :granary, is_heard: false)
+test "a save that's cut short is kept aside, unchanged, once the new game is saved" {
+  var player = Player()
+  player.save_text(`{"estate":`, is_heard: false)
+  player.tab.reload()
+  expect player.tab.is_visible("Your saved game couldn't be read, so this is a new one.")
   player.tab.press("p")
-  wait(4500ms)
-  expect player.text("#rice") == "34"
-  player.tab.press("ctrl+z")
-  expect player.pieces([4, 21]) == [:hedge, :granary]
+  player.center_on_shrine()
+  player.tab.click("Lane")
+  player.click(4)
+  expect player.pieces([4]) == [:lane] and player.text("#rice") == "29"
+  expect player.tab.stored(:local, "paddies.unread") == `{"estate":`
+}
+
+test "a damaged save starts a new game, and says so" {
+  player = Player()
+  player.save_text(`{"estate":{"layout":{"pieces":[]},"earned":5}}`)
+  player.tab.reload()
+  expect player.tab.is_visible("Your saved game couldn't be read, so this is a new one.")
+  expect player.text("#rice") == "30"
+}
+
+test "play goes on when the browser's storage is full" {
+  player = Player()
+  player.tab.set_storage_full(true)
+  player.tab.click("Canal")
+  player.click(14)
+  player.click(4)
+  expect player.text("#rice") == "26" and player.color(4) == colors.water
 }
 
 test "a tab that slept through a start over brings no old rice to the new game" {
@@ -52,37 +46,46 @@ test "a tab that slept through a start over brings no old rice to the new game" 
   expect player.text("#rice") == "34"
 }
 
-test "an Undo or a Redo that the store can't pay for changes nothing, and works once it can" {
+test "a load from the old game isn't delivered after starting over" {
   set_time_limit(2m)
-  (step, is_heard) = (each("Undo", "Redo"), each(true, false))
   player = Player()
-  player.tab.click("Clear")
-  player.click(126)
-  if step == "Redo" {
-    player.tab.click("Granary")
-    player.click(126)
-    player.tab.click("Undo")
-  }
-
-  player.buy_in_another_tab(:hazel, is_heard: is_heard)
-  reign = player.saved()
-  for _ in 0..2 { player.tab.click(step) }
-  expect player.tab.is_visible("Not enough rice") and player.saved() == reign
-  expect player.tab.is_enabled("Undo") and player.tab.is_enabled("Redo") == (step == "Redo")
-  player.earn_in_another_tab(20)
-  player.tab.click(step)
-  expect player.layout() == Layout.starter() and player.text("#rice") == "0"
+  player.tab.press("p")
+  wait(3500ms)
+  player.tab.press("p")
+  player.start_over()
+  player.tab.click("Resume")
+  wait(2s)
+  expect player.text("#rice") == "30"
+  wait(2s)
+  expect player.text("#rice") == "34"
 }
 
-test "a save that's cut short is kept aside, unchanged, once the new game is saved" {
-  var player = Player()
-  player.save_text(`{"estate":`, is_heard: false)
-  player.tab.reload()
-  expect player.tab.is_visible("Your saved game couldn't be read, so this is a new one.")
-  player.tab.press("p")
-  player.center_on_shrine()
-  player.tab.click("Lane")
-  player.click(4)
-  expect player.pieces([4]) == [:lane] and player.text("#rice") == "29"
-  expect player.tab.stored(:local, "paddies.unread") == `{"estate":`
+test "a load from the old game isn't delivered after starting over in another tab" {
+  set_time_limit(2m)
+  (first, second) = (Player(), Player())
+  first.tab.press("p")
+  wait(10500ms)
+  first.tab.hide()
+  second.start_over()
+  first.tab.show()
+  wait(2s)
+  expect first.text("#rice") == "30"
+}
+
+test "in whichever tab it's asked for, a new game keeps nothing of the old, and runs as the first did" {
+  set_time_limit(3m)
+  (first, second) = (Player(), Player())
+  first.tab.click("Hedge")
+  first.click(4)
+  first.tab.click("Undo")
+  first.tab.press("p")
+  wait(each(3500ms, 10500ms))
+  first.tab.press("p")
+  if each(true, false) { first.start_over() } else { second.start_over() }
+  expect first.tab.is_disabled("Undo") and first.tab.is_disabled("Redo")
+  first.tab.click("Resume")
+  wait(2s)
+  expect first.text("#rice") == "30"
+  wait(2s)
+  expect first.text("#rice") == "34" and first.layout() == Layout.starter()
 }

@@ -77,3 +77,12 @@ test "a hamlet with no road still takes the paddies that it's nearest to" {
   player.tab.click("Undo")
   expect player.text("#rice, #rate") == "30 | +34"
 }
+
+test "the plot under the mouse is described" {
+  player = Player()
+  player.hover(10)
+  expect player.text("#piece, #place") == "Hamlet | Ring 2"
+  expect player.text("#report")
+    == "Its village of 2 hamlets works 4 paddies, "
+      + "and this carrier takes 2 sacks. The nearest granary is 3 steps away."
+}
