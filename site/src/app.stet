@@ -61,11 +61,10 @@ claim never uses Estate.restore except [history.undo_stroke, history.redo_stroke
 claim before bookmark.go_back() { fingers.may_be_joined returned true }
 claim before game.start_over() { dialog.confirm returned true }
 
-// A tool works only on a plot that was aimed at: the outlined one for Enter, or one from an aim.
+// A tool lays only on a plot that was aimed at: the outlined one for Enter, or one from a press.
 claim before Estate.lay(_, plot, _) { was_aimed_at(plot) }
-claim before Estate.clear(_, plot) { was_aimed_at(plot) }
 
-// A press clears nothing once the view has moved, whatever moved it.
+// The same goes for Clear, whose press clears nothing once the view has moved, whatever moved it.
 claim before Estate.clear(_, plot) {
   outline.settled_plot returned some(plot) or was_in_view_of_press(plot)
 }

@@ -54,6 +54,7 @@ pub fn Reign.take_reward(edit self, decree: Decree, cord: Cord?) {
 
 // `shown` is the price that the player saw, and `reserved` is rice that has to stay in the store.
 pub fn Reign.buy_charter(edit self, town: Town, shown: Size, reserved: Size = 0) -> NoSale? {
+  // A town that has its charter is refused, and a refusal changes nothing, so nobody pays twice.
   claim (result is none)
     == (not old @ledger.has_charter(town)
       and shown == old @ledger.price()
@@ -72,8 +73,7 @@ pub fn Reign.buy_charter(edit self, town: Town, shown: Size, reserved: Size = 0)
       >= Piece.paddy.cost + Piece.hamlet.cost + Piece.granary.cost
   }
 
-  // Nobody pays twice for a charter, or loses anything but its price.
-  claim if old @ledger.has_charter(town) { identical(self, old self) }
+  // Nobody loses anything but the price.
   claim @estate.layout == old @estate.layout and @fulfilled == old @fulfilled and @era == old @era
   claim every other: Town {
     @ledger.sacks(other) == (old @ledger).sacks(other)
