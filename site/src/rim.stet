@@ -51,6 +51,7 @@ pub fn RunOn.is_sliding(self) -> Bool { @phase is :sliding(_) }
 
 // The steps that the land is due to slide in the frame at this time.
 pub fn RunOn.advance(edit self, now: F64) -> F64? {
+  // The 500 is the rule's own figure. If this said `time_to_rest`, it would share a slip in that.
   claim if old @phase is :resting(_, since) { @is_sliding() == (now > since + 500.0) }
   claim if result is not none { @is_sliding() }
   claim identical(@seen, old @seen)

@@ -1,5 +1,5 @@
 // The player's buildings and rice. Clearing a plot gives back all that it cost, so the rice in
-// store is always what has been earned less the cost of what's standing.
+// store is always the estate's worth less the cost of what's standing.
 import json { Json }
 import ./land { Plot, plot_count }
 import ./layout { Layout, Piece, is_spring, laid_over }
@@ -8,24 +8,25 @@ const first_rice = 30
 
 pub type Refusal = spring | occupied(Piece) | too_poor(cost: Int)
 
-// What was paid for charters has been taken off `earned`, since it never comes back.
-pub type Estate { pub readonly layout: Layout, pub readonly earned: Int }
+// `worth` is the rice in store and the cost of all that's built, together.
+pub type Estate { pub readonly layout: Layout, pub readonly worth: Int }
   // The player is never in debt.
-  claim @layout.pieces.sum(piece => Int(piece.cost)) <= @earned
+  claim @layout.pieces.sum(piece => Int(piece.cost)) <= @worth
 
-pub Estate is Json
+// Saved games keep the name that it had before charters could be paid out of it.
+pub Estate is Json { worth as "earned" }
 
 pub fn Estate.new(take layout: Layout) -> Estate {
   claim result.layout == layout and result.rice() == first_rice
 
-  earned = layout.cost() + first_rice
-  Estate { layout, earned }
+  worth = layout.cost() + first_rice
+  Estate { layout, worth }
 }
 
 pub fn Estate.rice(self) -> Int {
-  claim result >= 0 and result + @layout.pieces.sum(piece => Int(piece.cost)) == @earned
+  claim result >= 0 and result + @layout.pieces.sum(piece => Int(piece.cost)) == @worth
 
-  @earned - @layout.cost()
+  @worth - @layout.cost()
 }
 
 // Why the piece can't be laid on the plot, or none if it can.
@@ -86,7 +87,7 @@ pub fn Estate.clear(edit self, plot: Plot) {
 }
 
 spec fn keeps_all_but(before: Estate, after: Estate, changed: Plot) -> Bool {
-  after.earned == before.earned and every plot in 0..plot_count {
+  after.worth == before.worth and every plot in 0..plot_count {
     plot == changed or after.layout.at(plot) == before.layout.at(plot)
   }
 }
@@ -94,20 +95,20 @@ spec fn keeps_all_but(before: Estate, after: Estate, changed: Plot) -> Bool {
 pub fn Estate.earn(edit self, sacks: Size) {
   claim @layout == old @layout and @rice() == old @rice() + sacks
 
-  @earned += sacks
+  @worth += sacks
 }
 
 pub fn Estate.pay(edit self, sacks: Size) {
   proved require sacks <= @rice()
   claim @layout == old @layout and @rice() == old @rice() - sacks
 
-  @earned -= sacks
+  @worth -= sacks
 }
 
 // Goes back to an earlier layout, and keeps the rice that has been earned since.
 pub fn Estate.restore(edit self, layout: Layout) {
-  claim @earned == old @earned
-  claim @layout == if layout.cost() <= @earned { layout } else { old @layout }
+  claim @worth == old @worth
+  claim @layout == if layout.cost() <= @worth { layout } else { old @layout }
 
-  if layout.cost() <= @earned { @layout = layout }
+  if layout.cost() <= @worth { @layout = layout }
 }

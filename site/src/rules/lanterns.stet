@@ -4,6 +4,7 @@ import ./towns { Town }
 import ./trade { Trade }
 
 pub fn is_lit(ledger: Ledger, trade: Trade, town: Town) -> Bool {
+  // The 300 is the rule's own figure. If this said `appetite`, it would share a slip in that.
   claim result
     == (ledger.sacks(town) == 300 and any other: Town {
       other != town and ledger.sacks(other) == 300 and trade.joins(town, other)

@@ -4,7 +4,8 @@ import ./carriers { Delivery }
 import ./survey { Survey }
 import ./towns { Town, town_count }
 
-// A town is fed once it has had this many sacks.
+// A town is fed once it has had this many sacks. The claims here and in lanterns.stet give the bare
+// number, as they do for the prices, so that a slip in a constant fails their proofs.
 pub const appetite = 300
 
 const first_price = 50

@@ -10,6 +10,7 @@ import ./survey { Survey }
 import ./towns { Town }
 
 // What a paddy, a hamlet and a granary cost. With less, nothing could ever be earned again.
+// The claims give the bare number, so that a slip here fails their proofs.
 pub const smallest_farm = 40
 
 // `fulfilled` counts the decrees whose rewards have been taken. `era` counts the times that the
@@ -84,7 +85,7 @@ pub fn Reign.buy_charter(edit self, town: Town, shown: Size, reserved: Size = 0)
   if @ledger.has_charter(town) { return :already_bought }
   if price != shown { return :price_changed(price) }
   if price > @estate.rice() - reserved { return :too_poor(price) }
-  if @estate.earned - price < smallest_farm { return :leaves_too_little }
+  if @estate.worth - price < smallest_farm { return :leaves_too_little }
   @estate.pay(price)
   @ledger.grant_charter(town)
   none
