@@ -6,8 +6,8 @@ import ./rules/carriers { Delivery, Traffic, beats_a_minute }
 import ./rules/ledger
 import ./rules/towns { Town }
 
-// A hidden tab gets no frames, so a longer gap than this counts as this many seconds.
-const longest_frame = 0.5
+// A hidden tab gets no frames, so a longer gap counts as this many milliseconds.
+const longest_frame = 500.0
 
 pub var is_paused = false
 
@@ -47,7 +47,7 @@ task keep_time {
   loop {
     now = await Window.next_frame()
     before = @beats
-    @beats += min((now - last_frame) / 1000.0, longest_frame) * F64(beats_a_minute) / 60.0
+    @beats += min(now - last_frame, longest_frame) / 1000.0 * F64(beats_a_minute) / 60.0
     last_frame = now
     if @beats.floor() > before.floor() { beat(now) }
   }

@@ -1,6 +1,6 @@
 import test_tabs { wait }
-import ./player { Player }
 import ./colors
+import ./player { Player }
 
 with test_tabs
 

@@ -12,7 +12,7 @@ const time_to_step = 1000.0
 // A pointer that stays within this many pixels of one spot is resting.
 const tremble = 9.0
 
-// A longer gap between frames counts as this, so that a stall doesn't fling the land.
+// A longer gap between frames counts as this many milliseconds, so a stall doesn't fling the land.
 const longest_frame = 500.0
 
 type Phase = resting(spot: Point, since: F64) | sliding(until: F64)

@@ -4,6 +4,7 @@ import ../rules/land { Plot }
 import ../rules/layout { Piece, is_spring }
 import ../rules/survey { Survey }
 import ./brush { Brush, Shape, arm, blob, polygon, whole_tile }
+import ./marks { vermilion }
 
 // The grass of each ring, which alternates so that the rings can be counted.
 const grass: List<Text> = [
@@ -15,9 +16,15 @@ const forest: List<Text> = ["#3f6b58", "#44725c", "#3b6654"]
 const lawn = "#e6dc8a"
 const leaves = "#4d8046"
 const water = "#4fa8c9"
+const bright_water = "#62b6d3"
 const paddy_water = "#8fcfc4"
 const dry_mud = "#c2a274"
 const earth = "#ecd9a5"
+const trodden_earth = "#c4a96d"
+const edge_shade = "rgb(30 60 30 / 0.2)"
+const planks = "#c2593a"
+const stone = "#d9d2b4"
+const turf = "#8a8a4c"
 
 // A shape in the middle of a tile, and one that joins it to the side that's ahead.
 data Channel { hub: Shape, spoke: Shape }
@@ -54,13 +61,13 @@ pub fn paint_wild(brush: Brush, luck: Size) {
 pub fn paint_grass(brush: Brush, plot: Plot, is_enclosed: Bool) {
   brush.fill(whole_tile, if is_enclosed { lawn } else { grass[land.ring(plot)] })
   for side in Side.all {
-    if land.beside(plot, side) is none { brush.facing(side).fill(border, "#c8452f") }
+    if land.beside(plot, side) is none { brush.facing(side).fill(border, vermilion) }
   }
 }
 
 pub fn paint_edges(brush: Brush) {
   if brush.width > 4.0 {
-    brush.stroke(whole_tile, "rgb(30 60 30 / 0.2)", min(brush.width / 60.0, 1.5))
+    brush.stroke(whole_tile, edge_shade, min(brush.width / 60.0, 1.5))
   }
 }
 
@@ -75,7 +82,7 @@ pub fn paint_piece(brush: Brush, plot: Plot, survey: Survey) {
     :bridge => {
       paint_canal(brush, plot, survey)
       paint_lane(brush, plot, survey)
-      paint(brush, deck, roads_from(plot, survey), "#c2593a")
+      paint(brush, deck, roads_from(plot, survey), planks)
     }
     :hamlet | :granary => {
       paint_lane(brush, plot, survey)
@@ -117,32 +124,32 @@ fn channels_from(plot: Plot, survey: Survey) -> List<Side> {
 
 fn paint_lane(brush: Brush, plot: Plot, survey: Survey) {
   sides = roads_from(plot, survey)
-  paint(brush, lane_verge, sides, "#c4a96d")
+  paint(brush, lane_verge, sides, trodden_earth)
   paint(brush, lane, sides, earth)
 }
 
 fn paint_canal(brush: Brush, plot: Plot, survey: Survey) {
   sides = channels_from(plot, survey)
-  paint(brush, canal_bank, sides, "#d9d2b4")
+  paint(brush, canal_bank, sides, stone)
   if not survey.water.flows_in(plot) { return paint(brush, canal, sides, dry_mud) }
   paint_sluices(brush, sides_where(plot, next => survey.layout.at(next) == :paddy))
   paint(brush, canal, sides, water)
-  paint(brush, canal_middle, sides, "#62b6d3")
+  paint(brush, canal_middle, sides, bright_water)
 }
 
 fn paint_spring(brush: Brush, plot: Plot, survey: Survey) {
   sides = channels_from(plot, survey)
-  paint(brush, Channel { hub: pond_bank, spoke: canal_bank.spoke }, sides, "#d9d2b4")
+  paint(brush, Channel { hub: pond_bank, spoke: canal_bank.spoke }, sides, stone)
   paint_sluices(brush, sides_where(plot, next => survey.layout.at(next) == :paddy))
   paint(brush, Channel { hub: pond, spoke: canal.spoke }, sides, water)
-  paint(brush, Channel { hub: pond_middle, spoke: canal_middle.spoke }, sides, "#62b6d3")
-  if plot == land.shrine { brush.fill(island, "#d9d2b4") }
+  paint(brush, Channel { hub: pond_middle, spoke: canal_middle.spoke }, sides, bright_water)
+  if plot == land.shrine { brush.fill(island, stone) }
 }
 
 fn paint_paddy(brush: Brush, plot: Plot, survey: Survey) {
   is_flooded = survey.water.floods(plot)
   sides = sides_where(plot, next => survey.layout.at(next) == :paddy)
-  paint(brush, bund, sides, "#8a8a4c")
+  paint(brush, bund, sides, turf)
   if is_flooded {
     paint_sluices(brush, sides_where(plot, next => survey.water.flows_in(next)))
   }

@@ -5,8 +5,8 @@ import ./disk { Isometry, Point }
 // The view goes about twice as far as the border. Much farther, and rounding would show.
 pub const farthest_depth = 12.0
 
-// Near the rim, a pixel covers so much ground that a drag there would fling the view.
-const grip_radius = 0.93
+// A drag counts only out to this radius. Beyond it, a pixel covers enough ground to fling the view.
+const widest_drag = 0.93
 
 // A glide covers all but 1/e of what's left in this many seconds.
 const glide_seconds = 0.16
@@ -27,7 +27,7 @@ pub fn Camera.center(self) -> Point { @ground_at(Point {}) }
 // Pulls the ground that's seen at one point to another.
 pub fn Camera.drag(edit self, from: Point, to: Point) {
   @target = none
-  @move(Isometry.drag(from.limited_to(grip_radius), to.limited_to(grip_radius)))
+  @move(Isometry.drag(from.limited_to(widest_drag), to.limited_to(widest_drag)))
   @bring_in(within_bounds(@center()), 1.0)
 }
 

@@ -1,6 +1,6 @@
 // A measuring cord, pulled tight between two plots.
 import ./land { Plot }
-import ./steps { Steps, Terrain }
+import ./steps { Steps, Terrain, distance }
 
 // `way_round` is the shortest way that comes no nearer to the shrine than the inner end is.
 pub data Cord { way: List<Plot>, way_round: List<Plot>? } where way.size > 0
@@ -110,10 +110,6 @@ proof fn costs_no_more(way: [Plot], at: Int, back: Steps, ahead: Steps) {
   can_be_walked_back(way[..at + 1], way[0], way[at])
   prove steps.is_way(back.terrain, way[..at + 1].reversed())
   prove steps.is_way(ahead.terrain, way[at..])
-}
-
-fn distance(overland: Steps, plot: Plot) -> Int {
-  overland.count(plot) else panic("the land is all of a piece")
 }
 
 fn way_to_goal(overland: Steps, plot: Plot) -> List<Plot> {

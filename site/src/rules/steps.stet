@@ -177,6 +177,11 @@ pub fn overland_to(goal: Plot) -> Steps {
   Steps(Terrain(_ => true, plot => plot == goal))
 }
 
+// The count from a plot, in what `overland_to` gave.
+pub fn distance(overland: Steps, plot: Plot) -> Int {
+  overland.count(plot) else panic("the land is all of a piece")
+}
+
 pub spec fn is_overland_to(steps: Steps, goal: Plot) -> Bool {
   every plot in 0..plot_count {
     steps.terrain.is_open[plot] and steps.terrain.is_goal[plot] == (plot == goal)

@@ -45,8 +45,7 @@ fn pair(survey: Survey, left: Plot, right: Plot) -> Twins? {
 }
 
 fn measure(left: Plot, right: Plot) -> Rung {
-  gap = steps.overland_to(left).count(right) else panic("the land is all of a piece")
-  Rung { left, right, gap }
+  Rung { left, right, gap: steps.distance(steps.overland_to(left), right) }
 }
 
 // How many plots of a way come before its first turn, counting the one that it turns on.
