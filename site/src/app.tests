@@ -1,4 +1,4 @@
-import test_tabs { css }
+import test_tabs { css, wait }
 import ./colors
 import ./player { Player }
 
@@ -23,4 +23,25 @@ test "random play never breaks the page" {
   player = Player()
   player.tab.run_random_steps(40)
   expect player.tab.is_visible(css("#land"))
+}
+
+test "the example in README.md runs as shown, whether or not each glide is waited for" {
+  set_time_limit(2m)
+  pause = each(250ms, 2s)
+  player = Player()
+  expect player.text("#rice, #decree, #progress") == "30 | Sow the land | 4 of 8 paddies"
+  for key in ["h", "2", "down", "enter"] {
+    player.tab.press(key)
+    wait(pause)
+  }
+
+  expect player.text("#rice, #progress") == "27 | 5 of 8 paddies"
+  for key in ["right", "enter", "up", "enter", "right", "enter"] {
+    player.tab.press(key)
+    wait(pause)
+  }
+
+  expect player.text("#rice") == "18"
+  player.tab.click("Take 15 sacks")
+  expect player.text("#rice, #decree") == "33 | Lead the water out"
 }
