@@ -1,7 +1,7 @@
 #!/usr/bin/env python3
 """Plants each mistake of mistakes.txt in a copy of the project, and sees that it's caught.
 
-Give some words to plant only the mistakes whose titles have them. It takes several minutes.
+Give some words to plant only the mistakes whose titles have them. All of them take half an hour.
 """
 import shutil
 import subprocess
